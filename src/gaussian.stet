@@ -1,0 +1,74 @@
+// Complex whole numbers of any size. Multiplying them adds their angles, and n+i has the angle
+// atan(1/n), which is what turns a sum of arctangents into a question about whole numbers.
+import big { Integer }
+
+pub data Gaussian { real: Integer, imaginary: Integer }
+
+pub fn Gaussian.new(real: Int, imaginary: Int) -> Gaussian {
+  Gaussian { real: Integer.from_int(real), imaginary: Integer.from_int(imaginary) }
+}
+
+pub fn Gaussian.mul(self, other: Gaussian) -> Gaussian {
+  Gaussian {
+    real: @real.mul(other.real).sub(@imaginary.mul(other.imaginary)),
+    imaginary: @real.mul(other.imaginary).add(@imaginary.mul(other.real)),
+  }
+}
+
+pub fn Gaussian.conjugate(self) -> Gaussian {
+  Gaussian { real: @real, imaginary: @imaginary.neg() }
+}
+
+// Returns the square of the distance from zero.
+pub fn Gaussian.norm(self) -> Integer { @real.mul(@real).add(@imaginary.mul(@imaginary)) }
+
+// Returns none unless the divisor goes into both parts exactly.
+fn Gaussian.divided_by_integer(self, divisor: Integer) -> Gaussian? {
+  real = try @real.div_rem_floor(divisor)
+  imaginary = try @imaginary.div_rem_floor(divisor)
+  if not real.remainder.is_zero() or not imaginary.remainder.is_zero() { return none }
+  Gaussian { real: real.quotient, imaginary: imaginary.quotient }
+}
+
+// Returns the smallest number with the same angle. This is where a prime cancels its conjugate,
+// since their product is real.
+pub fn Gaussian.reduced(self) -> Gaussian {
+  common = @real.magnitude.gcd(@imaginary.magnitude).to_integer()
+  if common.is_zero() { return self }
+  @divided_by_integer(common) else panic("a common divisor divides both parts")
+}
+
+// An angle, as a number of eighths of a turn counterclockwise from 1. An eighth is pi/4.
+pub type Eighth = Int where 0 <= it < 8
+
+// Returns none unless the number lies exactly on an axis or a diagonal.
+pub fn Gaussian.eighth(self) -> Eighth? {
+  is_on_axis = @real.is_zero() or @imaginary.is_zero()
+  is_on_diagonal = @real.abs().compare(@imaginary.abs()) == 0
+  if is_on_axis or is_on_diagonal { eighth_by_signs(@real.sign(), @imaginary.sign()) } else { none }
+}
+
+table eighth_by_signs(real: Int, imaginary: Int) -> Eighth? {
+  1  | 0  => 0
+  1  | 1  => 1
+  0  | 1  => 2
+  -1 | 1  => 3
+  -1 | 0  => 4
+  -1 | -1 => 5
+  0  | -1 => 6
+  1  | -1 => 7
+  _  | _  => none
+}
+
+pub Gaussian is Shown {
+  fn text(self) -> Text {
+    if @imaginary.is_zero() { return "{@real}" }
+    size = @imaginary.abs()
+    imaginary: Text = if size.to_int() == 1 { "i" } else { "{size}i" }
+    if @real.is_zero() {
+      return if @imaginary.negative { "-{imaginary}" } else { imaginary }
+    }
+
+    if @imaginary.negative { "{@real}-{imaginary}" } else { "{@real}+{imaginary}" }
+  }
+}
