@@ -1,0 +1,17 @@
+// The terms of a sum of arctangents.
+import big { Integer }
+import ./gaussian { Gaussian }
+
+// Stands for coefficient * atan(1/denominator).
+pub data Term { coefficient: Integer, denominator: Integer } where denominator.sign() > 0
+
+pub fn Term.new(coefficient: Int, denominator: Int) -> Term {
+  require denominator > 0
+
+  Term { coefficient: Integer.from_int(coefficient), denominator: Integer.from_int(denominator) }
+}
+
+// Returns n+i, whose angle is atan(1/n).
+pub fn Term.number(self) -> Gaussian {
+  Gaussian { real: @denominator, imaginary: Integer.from_int(1) }
+}
