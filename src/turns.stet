@@ -1,0 +1,81 @@
+// Counts the turns in a sum of arctangents, which its product can't show. No float is used: each
+// angle is held between two fractions whose denominator is a power of two.
+import big { Integer }
+import ./product { coefficient_bits }
+import ./terms { Term }
+
+// The angle lies from low / 2^bits to high / 2^bits, where the code that uses it knows the bits.
+pub data Bounds { low: Integer, high: Integer }
+
+fn Bounds.add(self, other: Bounds) -> Bounds {
+  Bounds { low: @low.add(other.low), high: @high.add(other.high) }
+}
+
+fn Bounds.times(self, factor: Integer) -> Bounds {
+  if factor.negative {
+    Bounds { low: @high.mul(factor), high: @low.mul(factor) }
+  } else {
+    Bounds { low: @low.mul(factor), high: @high.mul(factor) }
+  }
+}
+
+fn floor_div(dividend: Integer, divisor: Integer) -> Integer {
+  division = dividend.div_rem_floor(divisor) else panic("the divisor isn't zero")
+  division.quotient
+}
+
+// Bounds atan(1/n) by its series, 1/n - 1/3n^3 + 1/5n^5 - ...
+//
+// Rounding a term down loses less than one unit. The terms shrink and alternate in sign, so all
+// those that are left out add up to less than the first of them, which is below one unit too.
+fn series_bounds(n: Integer, bits: Size) -> Bounds {
+  require n.compare(Integer.from_int(1)) > 0
+
+  square = n.mul(n)
+  var power = floor_div(Integer.from_int(1).shl(bits), n), sum = Integer.from_int(0), count = 0
+  while not power.is_zero() {
+    term = floor_div(power, Integer.from_int(2 * count + 1))
+    sum = if count % 2 == 0 { sum.add(term) } else { sum.sub(term) }
+    power = floor_div(power, square)
+    count += 1
+  }
+
+  Bounds { low: sum.sub_int(count + 1), high: sum.add_int(count + 1) }
+}
+
+// pi/4 is atan(1/2) + atan(1/3), since (2+i)(3+i) = 5+5i and that sum is less than a turn.
+fn quarter_pi_bounds(bits: Size) -> Bounds {
+  series_bounds(Integer.from_int(2), bits).add(series_bounds(Integer.from_int(3), bits))
+}
+
+fn sum_bounds(terms: [Term], bits: Size) -> Bounds {
+  var sum = Bounds { low: Integer.from_int(0), high: Integer.from_int(0) }
+  for term in terms {
+    is_one = term.denominator.to_int() == 1
+    angle = if is_one { quarter_pi_bounds(bits) } else { series_bounds(term.denominator, bits) }
+    sum = sum.add(angle.times(term.coefficient))
+  }
+
+  sum
+}
+
+// Returns a whole number k such that the sum is less than pi/4 away from k * pi/4. So if the sum is
+// a multiple of pi/4 at all, it's that one.
+pub fn count_quarters(terms: [Term]) -> Integer {
+  var bits: Size = coefficient_bits(terms) + 32
+  loop {
+    if settled_count(sum_bounds(terms, bits), quarter_pi_bounds(bits)) is some(count) {
+      return count
+    }
+
+    bits *= 2
+  }
+}
+
+// Guesses the count, and returns it only if the bounds leave no doubt about it.
+fn settled_count(sum: Bounds, quarter_pi: Bounds) -> Integer? {
+  count = try sum.low.div_rounded(quarter_pi.low, :half_even)
+  rest = sum.add(quarter_pi.times(count.neg()))
+  is_settled = quarter_pi.low.neg().compare(rest.low) < 0 and rest.high.compare(quarter_pi.low) < 0
+  if is_settled { count } else { none }
+}
