@@ -1,0 +1,31 @@
+// Decides what a sum of arctangents adds up to. Only this module can make an Identity, so whatever
+// is shown as a formula for pi has been through `evaluate`.
+import big { Integer }
+import ./product { reduced_product }
+import ./terms { Term }
+import ./turns { count_quarters }
+
+// A sum of arctangents that's exactly `quarters` times pi/4.
+pub type Identity { pub readonly terms: List<Term>, pub readonly quarters: Integer }
+
+pub type Value =
+  | multiple_of_pi(Identity)
+  | zero
+  | uncanceled  // Some prime is left over, so the sum is no fraction of pi at all.
+
+pub fn evaluate(terms: [Term]) -> Value {
+  product = reduced_product(terms) else return :uncanceled
+  eighth = product.eighth() else return :uncanceled
+  quarters = count_quarters(terms)
+  if split_turns(quarters).eighths != eighth { panic("the product and the bounds disagree") }
+  if quarters.is_zero() { return :zero }
+  :multiple_of_pi(Identity { terms: copy terms, quarters })
+}
+
+pub data Turns { full: Integer, eighths: Int }
+
+// Splits a multiple of pi/4 into full turns, and from 0 to 7 eighths of a turn more.
+pub fn split_turns(quarters: Integer) -> Turns {
+  division = quarters.div_rem_floor(Integer.from_int(8)) else panic("8 isn't zero")
+  Turns { full: division.quotient, eighths: division.remainder.to_int() else panic("it's below 8") }
+}
