@@ -1,0 +1,63 @@
+// An equation between a fraction of pi and a sum of arctangents, which may be true or false.
+import big { Integer }
+import ./identity { Identity, evaluate }
+import ./terms { Term }
+
+// Stands for numerator * pi / denominator.
+pub data PiFraction { numerator: Integer, denominator: Integer } where denominator.sign() > 0
+
+// Returns quarters * pi/4 in its lowest terms.
+pub fn PiFraction.of_quarters(quarters: Integer) -> PiFraction {
+  twos = min(quarters.magnitude.trailing_zeros() else 2, 2)
+  PiFraction { numerator: quarters.shr(twos), denominator: Integer.from_int(4 >> twos) }
+}
+
+pub PiFraction is Shown {
+  fn text(self) -> Text {
+    if @numerator.is_zero() { return "0" }
+    sign = if @numerator.negative { "-" } else { "" }
+    multiple: Text = if @numerator.abs().to_int() == 1 { "{sign}pi" } else { "{@numerator}pi" }
+    if @denominator.to_int() == 1 { multiple } else { "{multiple}/{@denominator}" }
+  }
+}
+
+pub data Formula { claimed: PiFraction, terms: List<Term> }
+
+pub fn Formula.of(identity: Identity) -> Formula {
+  Formula { claimed: PiFraction.of_quarters(identity.quarters), terms: identity.terms }
+}
+
+pub Formula is Shown {
+  fn text(self) -> Text {
+    var text = "{@claimed} ="
+    for at, term in @terms {
+      text.add(sign_before(is_first: at == 0, is_negative: term.coefficient.negative))
+      size = term.coefficient.abs()
+      if size.to_int() != 1 { text.add("{size} ") }
+      text.add("atan(1/{term.denominator})")
+    }
+
+    text
+  }
+}
+
+table sign_before(is_first: Bool, is_negative: Bool) -> Str {
+  true  | false => " "
+  true  | true  => " -"
+  false | false => " + "
+  false | true  => " - "
+}
+
+pub type Verdict = confirmed(Identity) | wrong_multiple(Identity) | adds_up_to_zero | uncanceled
+
+pub fn Formula.judge(self) -> Verdict {
+  match evaluate(@terms) {
+    :multiple_of_pi(identity) => {
+      claimed = @claimed.numerator.mul_int(4)
+      is_right = identity.quarters.mul(@claimed.denominator).compare(claimed) == 0
+      if is_right { :confirmed(identity) } else { :wrong_multiple(identity) }
+    }
+    :zero => :adds_up_to_zero
+    :uncanceled => :uncanceled
+  }
+}
