@@ -1,0 +1,54 @@
+import ./samples { SmallTerm }
+
+// Returns the formula as the program would write it, or the column and the message of the error.
+fn reread(text: Str) -> Text {
+  formula = parse_formula(text) catch e { return "{e.column}: {e.message}" }
+  "{formula}"
+}
+
+test "Machin's formula reads the same in every spelling" {
+  spelling = each(
+    "pi/4 = 4 atan(1/5) - atan(1/239)",
+    "4*arctan(1/5)-1*arctan(1/239)=Pi/4",
+    "π/4 = 4·acot(5) − arccot(239)",
+    " + 4 [ 5 ]\n- [239] ",
+  )
+  expect reread(spelling) == "pi/4 = 4 atan(1/5) - atan(1/239)"
+}
+
+expect reread("-3*pi = -12 atan(1)") == "-3pi = -12 atan(1/1)"
+expect reread("0 = [2] - [3] - [7]") == reread("[2] - [3] - [7] = 0")
+expect reread("0[5] + [1]") == "pi/4 = 0 atan(1/5) + atan(1/1)"
+expect reread("[{"9".repeat(6000)}]") == "pi/4 = atan(1/{"9".repeat(6000)})"
+
+test "an error says where it is" {
+  no_term = "expected a term such as 4 atan(1/5), 4 acot(5) or 4[5]"
+  expect reread("") == "1: {no_term}"
+  expect reread("[2] +") == "6: {no_term}"
+  expect reread("2.5[2]") == "2: {no_term}"
+  expect reread("pi = pi") == "6: {no_term}"
+  expect reread("atan(2/3)") == "6: expected a unit fraction, 1/n"
+  expect reread("atan(10/3)") == "6: expected a unit fraction, 1/n"
+  expect reread("atan(1/0)") == "8: expected a whole number above 0"
+  expect reread("π/0 = [2]") == "3: expected a whole number above 0"
+  expect reread("[-2]") == "2: expected a whole number above 0"
+  expect reread("[2] [3]") == "5: expected +, - or the end"
+  expect reread("[2] = [3]") == "7: expected pi/4 or the like"
+  expect reread("[2] = pi/4 - [3]") == "12: expected the end"
+  expect reread("pi/4 = [1] = pi/2") == "12: expected +, - or the end"
+}
+
+test "what's written reads back the same" (quarters: Int, first: SmallTerm, more: List<SmallTerm>) {
+  formula = Formula {
+    claimed: PiFraction.of_quarters(Integer.from_int(quarters)),
+    terms: ([first] + more).map(term => Term(term.coefficient, term.denominator)),
+  }
+
+  expect parse_formula("{formula}") == formula
+}
+
+test "damaged text never panics" (position: u8, inserted: Text) {
+  text = "3*pi/4 = 4 atan(1/5) - acot(239) + 2[7]"
+  at = Int(position) % text.size
+  _ = reread("{text[..at]}{inserted}{text[at + 1..]}")
+}
