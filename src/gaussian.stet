@@ -30,6 +30,14 @@ fn Gaussian.divided_by_integer(self, divisor: Integer) -> Gaussian? {
   Gaussian { real: real.quotient, imaginary: imaginary.quotient }
 }
 
+// Returns none unless the divisor goes into this number exactly.
+pub fn Gaussian.divided_by(self, divisor: Gaussian) -> Gaussian? {
+  @mul(divisor.conjugate()).divided_by_integer(divisor.norm())
+}
+
+// Returns true for 1, i, -1 and -i.
+pub fn Gaussian.is_unit(self) -> Bool { @norm().to_int() == 1 }
+
 // Returns the smallest number with the same angle. This is where a prime cancels its conjugate,
 // since their product is real.
 pub fn Gaussian.reduced(self) -> Gaussian {

@@ -25,3 +25,7 @@ test "a number times its conjugate is its norm" (real: Int, imaginary: Int) {
   number = Gaussian(real, imaginary)
   expect "{number.mul(number.conjugate())}" == "{number.norm()}"
 }
+
+expect Gaussian(5, 5).divided_by(Gaussian(2, 1)) == Gaussian(3, 1)
+expect Gaussian(3, 1).divided_by(Gaussian(2, 1)) is none
+expect Gaussian(3, 1).divided_by(Gaussian(0, 0)) is none
