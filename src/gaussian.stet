@@ -35,6 +35,26 @@ pub fn Gaussian.divided_by(self, divisor: Gaussian) -> Gaussian? {
   @mul(divisor.conjugate()).divided_by_integer(divisor.norm())
 }
 
+// Returns a greatest common divisor, by Euclid's algorithm.
+pub fn Gaussian.gcd(self, other: Gaussian) -> Gaussian {
+  var larger = copy self, smaller = copy other
+  while larger.remainder(smaller) is some(remainder) { larger = replace(edit smaller, remainder) }
+
+  larger
+}
+
+// Returns what's left after taking away the nearest multiple, or none if the divisor is zero.
+fn Gaussian.remainder(self, divisor: Gaussian) -> Gaussian? {
+  scaled = @mul(divisor.conjugate())
+  norm = divisor.norm()
+  multiple = divisor.mul(Gaussian {
+    real: try scaled.real.div_rounded(norm, :half_even),
+    imaginary: try scaled.imaginary.div_rounded(norm, :half_even),
+  })
+
+  Gaussian { real: @real.sub(multiple.real), imaginary: @imaginary.sub(multiple.imaginary) }
+}
+
 // Returns true for 1, i, -1 and -i.
 pub fn Gaussian.is_unit(self) -> Bool { @norm().to_int() == 1 }
 

@@ -29,3 +29,16 @@ test "a number times its conjugate is its norm" (real: Int, imaginary: Int) {
 expect Gaussian(5, 5).divided_by(Gaussian(2, 1)) == Gaussian(3, 1)
 expect Gaussian(3, 1).divided_by(Gaussian(2, 1)) is none
 expect Gaussian(3, 1).divided_by(Gaussian(0, 0)) is none
+
+test "a common factor divides the gcd, and the gcd divides both numbers" (parts: [i32; 6]) {
+  common = Gaussian(parts[0], parts[1])
+  a = common.mul(Gaussian(parts[2], parts[3]))
+  b = common.mul(Gaussian(parts[4], parts[5]))
+  gcd = a.gcd(b)
+  if a.norm().is_zero() and b.norm().is_zero() {
+    expect gcd == Gaussian(0, 0)
+  } else {
+    expect gcd.divided_by(common) is not none
+    expect a.divided_by(gcd) is not none and b.divided_by(gcd) is not none
+  }
+}

@@ -1,0 +1,41 @@
+import ./identity { evaluate }
+import ./samples { SmallSum, machin, sum_of, terms_of }
+
+fn left_over(terms: [Term]) -> Text {
+  Ledger.of(terms).unbalanced().map(account => "{account.factor}: {account.balance()}").join(", ")
+}
+
+expect left_over(machin()) == ""
+expect left_over(sum_of([(3, 5), (-1, 239)])) == "3+2i: 1"
+expect left_over(sum_of([(4, 5), (-1, 238)])) == "2+i: 1, 3+2i: -4, 95+48i: -1"
+expect left_over(sum_of([(4_000_000_000_000, 5), (-1, 239)])) == "3+2i: -3999999999996"
+
+test "large factors cancel without being split into primes" {
+  // atan(1/n) = atan(1/(n+1)) + atan(1/(n^2+n+1))
+  n = Integer.from_int(10).pow(80).add_int(each(0..4))
+  one = Integer.from_int(1)
+  terms = [
+    Term { coefficient: one.neg(), denominator: n },
+    Term { coefficient: one, denominator: n.add_int(1) },
+    Term { coefficient: one, denominator: n.mul(n).add(n).add_int(1) },
+  ]
+  expect left_over(terms) == ""
+  expect left_over(terms[1..]) != ""
+}
+
+test "the ledger balances exactly when multiplication says that the primes cancel" (
+  sum: SmallSum,
+  machins: i8,
+) {
+  terms = terms_of(sum) + sum_of([(4 * Int(machins), 5), (-Int(machins), 239)])
+  expect Ledger.of(terms).unbalanced().is_empty() == (evaluate(terms) is not :uncanceled)
+}
+
+type Denominator = Int where it > 0
+
+test "the factors' norms share no prime" (denominators: [Denominator; 4]) {
+  norms = Ledger.of(denominators.map(n => Term(1, n))).accounts.map(each => each.factor.norm())
+  for at, norm in norms {
+    for other in norms[..at] { expect norm.magnitude.gcd(other.magnitude).to_u64() == 1 }
+  }
+}
