@@ -37,12 +37,8 @@ fn product_at_bit(terms: [Term], bit: Int) -> Gaussian {
 
   var product = Gaussian(1, 0)
   for term in terms {
-    if term.coefficient.magnitude.has_bit(bit) { product = product.mul(signed_number(term)) }
+    if term.coefficient.magnitude.has_bit(bit) { product = product.mul(term.signed_number()) }
   }
 
   product
-}
-
-fn signed_number(term: Term) -> Gaussian {
-  if term.coefficient.negative { term.number().conjugate() } else { term.number() }
 }

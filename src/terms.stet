@@ -15,3 +15,8 @@ pub fn Term.new(coefficient: Int, denominator: Int) -> Term {
 pub fn Term.number(self) -> Gaussian {
   Gaussian { real: @denominator, imaginary: Integer.from_int(1) }
 }
+
+// Returns n-i if the term is subtracted, and otherwise n+i.
+pub fn Term.signed_number(self) -> Gaussian {
+  if @coefficient.negative { @number().conjugate() } else { @number() }
+}
