@@ -2,6 +2,7 @@
 import big { Integer }
 import ./factoring { Factorization }
 import ./formula { Formula, PiFraction, Verdict }
+import ./gap { exact_sum, shortfall }
 import ./identity { Identity, split_turns }
 import ./ledger { Account, Ledger }
 import ./product { reduced_product }
@@ -25,7 +26,7 @@ pub fn explain(formula: Formula, verdict: Verdict) -> Text {
     }
     :wrong_multiple(identity) => text.add(section("Turns", [turns_line(identity.quarters)]))
     :adds_up_to_zero => text.add(section("Turns", [turns_line(Integer.from_int(0))]))
-    :uncanceled => {}
+    :uncanceled => text.add(section("Error", error_lines(formula)))
   }
 
   text
@@ -104,6 +105,14 @@ fn power_text(term: Term) -> Text {
 fn turns_line(quarters: Integer) -> Text {
   turns = full_turns(split_turns(quarters).full)
   "Rational bounds add {turns} to that, so the sum is exactly {PiFraction.of_quarters(quarters)}."
+}
+
+fn error_lines(formula: Formula) -> List<Text> {
+  missing = shortfall(formula)
+  direction = if missing.is_negative { "large" } else { "small" }
+  var lines: List<Text> = ["The sum is too {direction} by about {missing.size_text()}."]
+  if exact_sum(formula.terms) is some(sum) { lines.push("It's exactly {sum}.") }
+  lines
 }
 
 fn work_line(terms: [Term]) -> Text {

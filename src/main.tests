@@ -36,7 +36,7 @@ test "a true formula is confirmed, step by step" with scenarios {
   })
 }
 
-test "a wrong formula is shown the factors that are left" with scenarios {
+test "a wrong formula is shown the factors that are left, and its error" with scenarios {
   stdout = """
     Wrong: pi/4 = 4 atan(1/5) - atan(1/238)
     It fails in the factors. Left uncanceled: 2+i, 3+2i, 95+48i.
@@ -52,6 +52,10 @@ test "a wrong formula is shown the factors that are left" with scenarios {
 
     Product
       (5+i)^4 (238-i) is a positive multiple of 28442+28441i, on no axis or diagonal.
+
+    Error
+      The sum is too small by about 1.758e-5.
+      It's exactly pi/4 - atan(1/56883).
 
     """
   with_tool(() => {

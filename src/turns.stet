@@ -79,3 +79,14 @@ fn settled_count(sum: Bounds, quarter_pi: Bounds) -> Integer? {
   is_settled = quarter_pi.low.neg().compare(rest.low) < 0 and rest.high.compare(quarter_pi.low) < 0
   if is_settled { count } else { none }
 }
+
+// Bounds numerator * pi / denominator minus the sum, all multiplied by the denominator.
+pub fn shortfall_bounds(
+  terms: [Term],
+  numerator: Integer,
+  denominator: Integer,
+  bits: Size,
+) -> Bounds {
+  claimed = quarter_pi_bounds(bits).times(numerator.mul_int(4))
+  claimed.add(sum_bounds(terms, bits).times(denominator.neg()))
+}

@@ -1,0 +1,45 @@
+import math { pi }
+import ./parse { parse_formula }
+import ./samples { SmallSum, terms_of }
+
+fn exactly(text: Str) -> Text? { "{try exact_sum(parse_formula(text).terms)}" }
+
+fn short_by(text: Str) -> Text {
+  missing = shortfall(parse_formula(text))
+  if missing.is_negative { "-{missing.size_text()}" } else { missing.size_text() }
+}
+
+fn estimate_of(numerator: Int, denominator: Int) -> Text {
+  estimate(Integer.from_int(numerator), Integer.from_int(denominator)).size_text()
+}
+
+expect exactly("4[5]") == "pi/4 + atan(1/239)"
+expect exactly("-36[5] + 8[239]") == "-9pi/4 - atan(1/239)"
+expect exactly("[2] - [3]") == "atan(1/7)"
+expect exactly("[3] - [2]") == "-atan(1/7)"
+expect exactly("4000000[5]") is none
+
+expect short_by("4[5]") == "-4.184e-3"
+expect short_by("pi/3 = 4[5] - [239]") == "2.618e-1"
+expect short_by("4[5] - [239] - [1{"0".repeat(400)}]") == "1.000e-400"
+
+expect estimate_of(1, 9) == "1.111e-1"
+expect estimate_of(99_994, 1) == "9.999e4"
+expect estimate_of(99_995, 1) == "1.000e5"
+
+test "the exact sum and the shortfall agree with floats" (sum: SmallSum) {
+  angle = sum.sum(term => F64(term.coefficient) * (1.0 / F64(term.denominator)).atan())
+  found = exact_sum(terms_of(sum)) else return
+  (some(quarters), some(tangent)) = (
+    found.quarters.to_float(),
+    found.rest.imaginary.divide_to_float(found.rest.real),
+  ) else panic("they're small")
+  expect (quarters * pi / 4.0 + tangent.atan() - angle).abs() < 1e-12
+
+  // No such sum is pi/3, whose tangent is irrational.
+  claimed = PiFraction { numerator: Integer.from_int(1), denominator: Integer.from_int(3) }
+  missing = shortfall(Formula { claimed, terms: terms_of(sum) })
+  expect missing.is_negative == (angle > pi / 3.0)
+  expect missing.size_text().to_float() is some(size)
+    and (size / (pi / 3.0 - angle).abs() - 1.0).abs() < 0.00051
+}
