@@ -1,0 +1,45 @@
+import ./factoring { factorize }
+import ./gaussian { Gaussian }
+import ./primes { split_primes_up_to }
+
+fn odd_primes_up_to(last: Int) -> List<SplitPrime> { copy split_primes_up_to(last)[1..] }
+
+// Størmer showed that these are all the n for which n^2+1 has no prime above 13.
+expect smooth_numbers(1, 20_000, odd_primes_up_to(13)).map(number => number.denominator)
+  == [1, 2, 3, 5, 7, 8, 18, 57, 239]
+
+expect smooth_numbers(1, 100, []) == [Smooth { denominator: 1, powers: [] }]
+
+test "a norm that doesn't fit in 64 bits is factored" {
+  // Najman found this to be the last n for which n^2+1 has no prime above 200.
+  n = 69_971_515_635_443
+  expect smooth_numbers(n - 50, n + 50, odd_primes_up_to(200)).map(each => each.denominator) == [n]
+}
+
+expect smooth_numbers(Int.max_value() - 20, Int.max_value(), odd_primes_up_to(100), 7) == []
+
+type Short = Int where 1 <= it <= 60
+
+test "matches dividing each n+i by each complex prime" (
+  first: Short,
+  count: Short,
+  segment_size: Short,
+  is_chosen: [Bool; 6],
+) {
+  var chosen = List<SplitPrime>(), expected = List<Smooth>()
+  for at, prime in odd_primes_up_to(41) {
+    if is_chosen[at] { chosen.push(prime) }
+  }
+
+  factors = chosen.map(prime => prime.factor())
+  for n in first..first + count {
+    found = factorize(Gaussian(n, 1), [Gaussian(1, 1)] + factors) else continue
+    powers = found.powers.filter_map(power => {
+      PrimePower { prime: try factors.find(power.factor), exponent: power.exponent }
+    })
+
+    expected.push(Smooth { denominator: n, powers })
+  }
+
+  expect smooth_numbers(first, first + count - 1, chosen, segment_size) == expected
+}
