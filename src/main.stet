@@ -1,14 +1,26 @@
 // The command line. This is the only module that prints.
 import cli
 import io
+import system
 import ./explain { explain }
+import ./listing { Survey }
 import ./parse { parse_formula }
+import ./prime_choice { parse_primes }
+import ./sieve { Denominator }
 
 // Discovers and verifies exact formulas for pi from arctangents of unit fractions.
 type Command =
+  | factor(Factor)          // list the numbers n+i that factor over the primes
   | verify(formula: Words)  // confirm a formula, such as "pi/4 = 4 atan(1/5) - atan(1/239)"
 
+data Factor {
+  from: Denominator = 2,      // the first denominator
+  to: Denominator = 100_000,  // the last denominator
+  primes: Text = "2..100",    // primes and ranges, such as 5,13,29..61
+} where from <= to, "--from is above --to"
+
 Command is cli.Cli
+Factor is cli.Cli { primes as "--primes LIST" }
 
 // A formula may start with a minus sign, and may come as several arguments.
 type Words = List<cli.AnyText> where it.size > 0
@@ -21,8 +33,14 @@ const lost_output: u8 = 3
 fn main() -> u8 {
   command = cli.read<Command>("machin") catch e { return cli.report(e) }
   match command {
+    :factor(options) => factor(options)
     :verify(words) => verify(words.map(word => word.text()).join(" "))
   }
+}
+
+fn factor(options: Factor) -> u8 {
+  primes = parse_primes(options.primes) catch e { return refuse("--primes: {e.message}") }
+  print(Survey.of(options.from, options.to, primes).factor_table(), success)
 }
 
 fn verify(text: Str) -> u8 {
@@ -43,4 +61,8 @@ fn print(text: Str, exit_code: u8) -> u8 {
   }
 
   exit_code
+}
+
+fn refuse(message: Str) -> u8 {
+  io.report(bad_usage, "machin: {system.unquoted_line(message)}")
 }

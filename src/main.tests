@@ -95,3 +95,30 @@ test "a formula that can't be read is pointed at" with scenarios {
     expect run_command("verify").exit_code == 2
   })
 }
+
+test "factor lists the numbers in the range that factor completely" with scenarios {
+  stdout = """
+    Primes: 2, 5, 13
+    Numbers from 5+i to 239+i that factor over them: 6
+
+      5+i = (1+i)(3-2i)
+      7+i = -i(1+i)(2+i)^2
+      8+i = (2-i)(3+2i)
+     18+i = i(2-i)^2(3-2i)
+     57+i = -i(1+i)(2+i)^3(3-2i)
+    239+i = i(1+i)(3-2i)^4
+
+    """
+  with_tool(() => {
+    expect run_command("factor --from 5 --to 239 --primes 5,13") == CommandResult { stdout }
+  })
+}
+
+test "a bad range or list of primes is refused" with scenarios {
+  with_tool(() => {
+    expect run_command("factor --primes 5,9")
+      == CommandResult { exit_code: 2, stderr: "machin: --primes: 9 isn't a prime\n" }
+    expect run_command("factor --from 9 --to 8").stderr.contains("--from is above --to")
+    expect run_command("factor --from 0").exit_code == 2
+  })
+}

@@ -1,0 +1,59 @@
+// The primes that the user chooses, with a list such as "5,13,29..61".
+import ./primes { Small, SplitPrime, is_prime, max_prime, split }
+
+// `odd` is in increasing order. 2 is always allowed, since the angle of 1+i is pi/4 itself.
+pub data PrimeChoice { odd: List<SplitPrime>, has_unusable: Bool }
+
+pub data BadPrimes { message: Text }
+
+pub fn parse_primes(list: Str) -> PrimeChoice {
+  var chosen = Set<Small>()
+  for item in list.split(',') { chosen.extend(primes_in(item.trim())) }
+  odd = chosen.keys().filter(prime => prime != 2).sorted()
+  usable = odd.filter_map(prime => split(prime))
+  PrimeChoice { odd: usable, has_unusable: usable.size < odd.size }
+}
+
+fn primes_in(item: Str) -> List<Small> {
+  (before, after) = item.cut_text("..")
+  first = parse_small(before)
+  last = parse_small(after else before)
+  if first > last {
+    fail BadPrimes { message: "the range {item} runs backwards" }
+  }
+
+  var found = List<Small>()
+  for number in first..=last {
+    if is_prime(number) { found.push(number) }
+  }
+
+  if found.is_empty() {
+    fail BadPrimes {
+      message: if after is none { "{item} isn't a prime" } else { "{item} has no prime" },
+    }
+  }
+
+  found
+}
+
+fn parse_small(text: Str) -> Small {
+  if text.to_int() is some(number) and Small.of(number) is some(small) { return small }
+  fail BadPrimes {
+    message: "expected primes up to {max_prime}, such as 5,13,61 or 2..100, but found \"{text}\"",
+  }
+}
+
+const most_listed = 16
+
+pub PrimeChoice is Shown {
+  fn text(self) -> Text {
+    all: List<Text> = ["2"] + @odd.map(prime => "{prime.norm}")
+    listed: Text = if all.size <= most_listed {
+      all.join(", ")
+    } else {
+      "{all[..4].join(", ")}, ..., {all[all.size - 1]}, {all.size.with_commas()} in all"
+    }
+
+    if @has_unusable { "{listed} (no prime 4k+3 divides any n^2+1)" } else { listed }
+  }
+}
