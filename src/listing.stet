@@ -1,9 +1,14 @@
 // Lays out what was found in a range of denominators.
+import unicode
 import ./explain { factor_lines }
 import ./factoring { Factorization, factorize }
+import ./formula { Formula }
 import ./gaussian { Gaussian }
 import ./prime_choice { PrimeChoice }
+import ./ranking { Count, Ranked }
+import ./search { Findings }
 import ./sieve { Denominator, Smooth, smooth_numbers }
+import ./work
 
 // A range, and those of its numbers that factor over the chosen primes.
 pub data Survey {
@@ -36,4 +41,34 @@ pub fn Survey.factor_table(self) -> Text {
 fn Survey.factorization(self, number: Smooth) -> Factorization {
   factors = [Gaussian(1, 1)] + number.powers.map(power => @primes.odd[power.prime].factor())
   factorize(Gaussian(number.denominator, 1), factors) else panic("the sieve found all its factors")
+}
+
+pub fn Survey.formula_table(self, findings: Findings, max_terms: Count) -> Text {
+  if findings.formulas.is_empty() {
+    return "{@heading()}\n{nothing_found(findings.zero_count, max_terms)}"
+  }
+
+  var rows: List<List<Text>> = [["rank", "measure", "work", "formula"]]
+  for at, ranked in findings.formulas { rows.push(formula_row(at + 1, ranked)) }
+  """
+    {@heading()}
+    {unicode.format_table(rows, [:right, :right, :right])}
+    Each was verified by exact multiplication and a count of turns. The measure is Lehmer's, and
+    the work is about how many series terms give 1,000 digits.
+
+    """
+}
+
+fn formula_row(rank: Int, ranked: Ranked) -> List<Text> {
+  series_terms = work.series_terms(ranked.measure)?.with_commas() else "endless"
+  ["{rank}", ranked.measure.to_fixed(4), series_terms, "{Formula.of(ranked.identity)}"]
+}
+
+fn nothing_found(zero_count: Int, max_terms: Count) -> Text {
+  var text = "There's no formula for pi with at most {max_terms.with_noun("term", "terms")}.\n"
+  if zero_count > 0 {
+    text.add("Combinations that cancel but add up to zero: {zero_count.with_commas()}\n")
+  }
+
+  text + "Try a wider range, more primes or more terms.\n"
 }

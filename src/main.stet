@@ -6,12 +6,23 @@ import ./explain { explain }
 import ./listing { Survey }
 import ./parse { parse_formula }
 import ./prime_choice { parse_primes }
+import ./ranking { Count }
+import ./search { search }
 import ./sieve { Denominator }
 
 // Discovers and verifies exact formulas for pi from arctangents of unit fractions.
 type Command =
+  | discover(Discover)      // find the formulas that need the least work
   | factor(Factor)          // list the numbers n+i that factor over the primes
   | verify(formula: Words)  // confirm a formula, such as "pi/4 = 4 atan(1/5) - atan(1/239)"
+
+data Discover {
+  from: Denominator = 2,      // the first denominator
+  to: Denominator = 100_000,  // the last denominator
+  primes: Text = "2..100",    // primes and ranges, such as 5,13,29..61
+  terms: Count = 4,           // the most arctangents in a formula
+  top: Count = 10,            // how many formulas to list
+} where from <= to, "--from is above --to"
 
 data Factor {
   from: Denominator = 2,      // the first denominator
@@ -20,6 +31,7 @@ data Factor {
 } where from <= to, "--from is above --to"
 
 Command is cli.Cli
+Discover is cli.Cli { primes as "--primes LIST" }
 Factor is cli.Cli { primes as "--primes LIST" }
 
 // A formula may start with a minus sign, and may come as several arguments.
@@ -33,9 +45,21 @@ const lost_output: u8 = 3
 fn main() -> u8 {
   command = cli.read<Command>("machin") catch e { return cli.report(e) }
   match command {
+    :discover(options) => discover(options)
     :factor(options) => factor(options)
     :verify(words) => verify(words.map(word => word.text()).join(" "))
   }
+}
+
+fn discover(options: Discover) -> u8 {
+  primes = parse_primes(options.primes) catch e { return refuse("--primes: {e.message}") }
+  survey = Survey.of(options.from, options.to, primes)
+  findings = search(survey.numbers, survey.primes.odd, options.terms, options.top) catch _ {
+    return refuse("a combination's coefficients outgrew 64 bits, so try fewer --terms")
+  }
+
+  exit_code = if findings.formulas.is_empty() { no_formula } else { success }
+  print(survey.formula_table(findings, options.terms), exit_code)
 }
 
 fn factor(options: Factor) -> u8 {

@@ -122,3 +122,50 @@ test "a bad range or list of primes is refused" with scenarios {
     expect run_command("factor --from 0").exit_code == 2
   })
 }
+
+test "discover ranks the formulas in the range" with scenarios {
+  stdout = """
+    Primes: 2, 5, 13
+    Numbers from 2+i to 1000+i that factor over them: 8
+
+    rank  measure   work  formula
+       1   1.7866    893  pi/4 = 12 atan(1/18) + 8 atan(1/57) - 5 atan(1/239)
+       2   1.8511    926  pi/4 = 4 atan(1/5) - atan(1/239)
+       3   2.0973  1,049  pi/4 = 6 atan(1/8) + 2 atan(1/57) + atan(1/239)
+
+    Each was verified by exact multiplication and a count of turns. The measure is Lehmer's, and
+    the work is about how many series terms give 1,000 digits.
+
+    """
+  with_tool(() => {
+    expect run_command("discover --to 1000 --primes 5,13 --top 3") == CommandResult { stdout }
+  })
+}
+
+test "discover says so when all that cancels adds up to zero" with scenarios {
+  stdout = """
+    Primes: 2, 5, 13, 17, 29
+    Numbers from 12+i to 41+i that factor over them: 7
+
+    There's no formula for pi with at most 3 terms.
+    Combinations that cancel but add up to zero: 1
+    Try a wider range, more primes or more terms.
+
+    """
+  with_tool(() => {
+    expect run_command("discover --from 12 --to 41 --primes 5,13,17,29 --terms 3")
+      == CommandResult { exit_code: 1, stdout }
+  })
+}
+
+test "every formula that's discovered is confirmed when it's pasted into verify" with scenarios {
+  with_tool(() => {
+    rows = run_command("discover --from 1 --to 60 --primes 5,13 --top 99").stdout
+    formulas = rows.lines().filter(row => row.contains("atan")).map(row => row.cut_text("pi"))
+    expect formulas.size > 20
+    for (before, after) in formulas {
+      formula = "{before.cut_last(' ').1 else ""}pi{after else ""}"
+      expect verdict_on(formula) == (0, "Confirmed: {formula} / ")
+    }
+  })
+}

@@ -1,7 +1,8 @@
 // Solves for the whole-number combination in which a few numbers' primes cancel.
 import ./sieve { PrimePower, Smooth }
 
-// A coefficient outgrew 64 bits. Formulas that a search can reach in practice stay far below that.
+// The solver's numbers outgrew 64 bits. That takes coefficients in the billions, and so far more
+// terms than a search gets through in practice.
 pub data TooLarge {}
 
 // The powers of some independent numbers, in reduced echelon form.
@@ -47,9 +48,10 @@ fn clear_column(edit cells: [Int], width: Int, pivot_row: Int, column: Int, last
     if row == pivot_row { continue }
     multiple = cells[row * width + column]
     for at in 0..width {
-      crossed =
+      crossed = narrow(
         i128(cells[row * width + at]) * pivot - i128(cells[pivot_row * width + at]) * multiple
-      cells[row * width + at] = narrow(crossed / last_pivot)
+      )
+      cells[row * width + at] = if last_pivot == 1 { crossed } else { crossed / last_pivot }
     }
   }
 }

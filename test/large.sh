@@ -1,0 +1,24 @@
+#!/bin/sh
+# Runs the built program, $PROGRAM, on large searches whose answers are in the literature.
+set -e
+
+# Luca showed that n^2+1 has no prime above 100 for just 156 values of n, from 1 to 24208144.
+"$PROGRAM" factor --from 1 --to 100000000 --primes 2..100 > out
+grep -q 'factor over them: 156$' out
+tail -n 1 out | grep -q '^24208144+i = '
+
+# Hwang's formula of 1997 has six terms.
+"$PROGRAM" discover --to 10000000 --primes 5,13,229,457,1201 --terms 6 --top 1 > out
+grep -qF 'pi/4 = 183 atan(1/239) + 32 atan(1/1023) - 68 atan(1/5832) + 12 atan(1/110443) - 12 atan(1/4841182) - 100 atan(1/6826318)' out
+
+# Størmer's is the best with four terms, among 2,899 denominators.
+"$PROGRAM" discover --to 100000 --primes 2..1000 --top 1 > out
+grep -qF 'pi/4 = 44 atan(1/57) + 7 atan(1/239) - 12 atan(1/682) + 24 atan(1/12943)' out
+
+# These are the largest denominators, primes and counts that the options take.
+largest=9223372036854775807
+code=0
+"$PROGRAM" discover --from 9223372036854675807 --to $largest --primes 2..1000000 \
+  --terms $largest --top $largest > out || code=$?
+[ "$code" = 1 ]
+grep -q "There's no formula" out
