@@ -1,14 +1,19 @@
 // Complex whole numbers of any size. Multiplying them adds their angles, and n+i has the angle
 // atan(1/n), which is what turns a sum of arctangents into a question about whole numbers.
 import big { Integer }
+import ./complex { Complex, Scale, is_positive_multiple }
 
 pub data Gaussian { real: Integer, imaginary: Integer }
+
+pub spec fn Gaussian.value(self) -> Complex { Complex { x: @real.value(), y: @imaginary.value() } }
 
 pub fn Gaussian.new(real: Int, imaginary: Int) -> Gaussian {
   Gaussian { real: Integer.from_int(real), imaginary: Integer.from_int(imaginary) }
 }
 
 pub fn Gaussian.mul(self, other: Gaussian) -> Gaussian {
+  claim result.value() == @value().times(other.value())
+
   Gaussian {
     real: @real.mul(other.real).sub(@imaginary.mul(other.imaginary)),
     imaginary: @real.mul(other.imaginary).add(@imaginary.mul(other.real)),
@@ -24,6 +29,8 @@ pub fn Gaussian.norm(self) -> Integer { @real.mul(@real).add(@imaginary.mul(@ima
 
 // Returns none unless the divisor goes into both parts exactly.
 fn Gaussian.divided_by_integer(self, divisor: Integer) -> Gaussian? {
+  claim if result is some(quotient) { @value() == quotient.value().scaled(divisor.value()) }
+
   real = try @real.div_rem_floor(divisor)
   imaginary = try @imaginary.div_rem_floor(divisor)
   if not real.remainder.is_zero() or not imaginary.remainder.is_zero() { return none }
@@ -61,9 +68,14 @@ pub fn Gaussian.is_unit(self) -> Bool { @norm().to_int() == 1 }
 // Returns the smallest number with the same angle. This is where a prime cancels its conjugate,
 // since their product is real.
 pub fn Gaussian.reduced(self) -> Gaussian {
+  claim is_positive_multiple(@value(), result.value())
+
   common = @real.magnitude.gcd(@imaginary.magnitude).to_integer()
+  proof complex.scaling_is_a_multiple(@value(), 1)
   if common.is_zero() { return self }
-  @divided_by_integer(common) else panic("a common divisor divides both parts")
+  smallest = @divided_by_integer(common) else panic("a common divisor divides both parts")
+  proof complex.scaling_is_a_multiple(smallest.value(), common.value())
+  smallest
 }
 
 // An angle, as a number of eighths of a turn counterclockwise from 1. An eighth is pi/4.
@@ -71,6 +83,8 @@ pub type Eighth = Int where 0 <= it < 8
 
 // Returns none unless the number lies exactly on an axis or a diagonal.
 pub fn Gaussian.eighth(self) -> Eighth? {
+  claim every eighth in 0..8 { (result == eighth) == @value().lies_at(eighth) }
+
   is_on_axis = @real.is_zero() or @imaginary.is_zero()
   is_on_diagonal = @real.abs().compare(@imaginary.abs()) == 0
   if is_on_axis or is_on_diagonal { eighth_by_signs(@real.sign(), @imaginary.sign()) } else { none }

@@ -1,7 +1,18 @@
 // Multiplies out a sum of arctangents. The product of (n+i)^c over the terms has the sum as its
 // angle, apart from full turns, and a negative c stands for a power of n-i.
+import big { power }
+import ./complex { Complex, is_positive_multiple, one }
 import ./gaussian { Gaussian }
 import ./terms { Term }
+
+part proofs/product
+
+// The product as the textbook has it, with nothing divided out.
+pub spec fn whole_product(terms: [Term]) -> Complex {
+  last = terms.last() else return one()
+  exponent = last.coefficient.value().abs()
+  whole_product(terms[..terms.size - 1]).times(last.signed_value().raised(exponent))
+}
 
 // How far a product that doesn't cancel may grow and still be worked out, so that it can be shown.
 const spare_bits = 256
@@ -14,18 +25,31 @@ const spare_bits = 256
 // whole, less than one copy of each n+i is left in it. Coefficients of any size are therefore
 // cheap.
 pub fn reduced_product(terms: [Term]) -> Gaussian? {
+  claim if result is some(product) { is_positive_multiple(whole_product(terms), product.value()) }
+
   max_norm_bits = terms.sum(term => term.number().norm().magnitude.bit_length()) + spare_bits
   var product = Gaussian(1, 0)
-  for bit in reverse 0..coefficient_bits(terms) {
-    product = product.mul(product).mul(product_at_bit(terms, bit)).reduced()
+  bits = coefficient_bits(terms)
+  proof starts_at_one(terms, bits)
+  for bit in reverse 0..bits {
+    invariant is_positive_multiple(halved_product(terms, bit), product.value())
+
+    grown = product.mul(product).mul(product_at_bit(terms, bit))
+    smallest = grown.reduced()
+    proof step_keeps_the_angle(terms, bit, product.value(), smallest.value())
+    product = smallest
     if product.norm().magnitude.bit_length() > max_norm_bits { return none }
   }
 
+  proof ends_at_the_whole(terms)
   product
 }
 
 // Returns how many bits the longest coefficient has.
 pub fn coefficient_bits(terms: [Term]) -> Int {
+  claim result >= 0
+  claim every term in terms { big.bit_size(term.coefficient.magnitude.value()) <= result }
+
   var most = 0
   for term in terms { most = max(most, term.coefficient.magnitude.bit_length()) }
   most
@@ -34,9 +58,12 @@ pub fn coefficient_bits(terms: [Term]) -> Int {
 // Multiplies the numbers of the terms whose coefficients have this bit set.
 fn product_at_bit(terms: [Term], bit: Int) -> Gaussian {
   require bit >= 0
+  claim result.value() == bit_product(terms, bit)
 
   var product = Gaussian(1, 0)
-  for term in terms {
+  for at, term in terms {
+    invariant product.value() == bit_product(terms[..at], bit)
+
     if term.coefficient.magnitude.has_bit(bit) { product = product.mul(term.signed_number()) }
   }
 

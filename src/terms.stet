@@ -1,5 +1,6 @@
 // The terms of a sum of arctangents.
 import big { Integer }
+import ./complex { Complex }
 import ./gaussian { Gaussian }
 
 // Stands for coefficient * atan(1/denominator).
@@ -18,5 +19,12 @@ pub fn Term.number(self) -> Gaussian {
 
 // Returns n-i if the term is subtracted, and otherwise n+i.
 pub fn Term.signed_number(self) -> Gaussian {
+  claim result.value() == @signed_value()
+
+  prove @coefficient.is_zero() == (@coefficient.value() == 0)
   if @coefficient.negative { @number().conjugate() } else { @number() }
+}
+
+pub spec fn Term.signed_value(self) -> Complex {
+  Complex { x: @denominator.value(), y: if @coefficient.value() < 0 { -1 } else { 1 } }
 }
