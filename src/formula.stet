@@ -6,6 +6,10 @@ import ./terms { Term }
 // Stands for numerator * pi / denominator.
 pub data PiFraction { numerator: Integer, denominator: Integer } where denominator.sign() > 0
 
+pub spec fn PiFraction.equals_quarters(self, quarters: Int) -> Bool {
+  @numerator.value() * 4 == quarters * @denominator.value()
+}
+
 // Returns quarters * pi/4 in its lowest terms.
 pub fn PiFraction.of_quarters(quarters: Integer) -> PiFraction {
   twos = min(quarters.magnitude.trailing_zeros() else 2, 2)
@@ -51,6 +55,17 @@ table sign_before(is_first: Bool, is_negative: Bool) -> Str {
 pub type Verdict = confirmed(Identity) | wrong_multiple(Identity) | adds_up_to_zero | uncanceled
 
 pub fn Formula.judge(self) -> Verdict {
+  claim if result is :confirmed(identity) {
+    identity.terms == @terms and @claimed.equals_quarters(identity.quarters.value())
+  }
+
+  claim if result is :wrong_multiple(identity) {
+    identity.terms == @terms and not @claimed.equals_quarters(identity.quarters.value())
+  }
+
+  // Nobody is told that a sum of zero gives pi.
+  claim if @claimed.numerator.value() == 0 { result is not :confirmed(_) }
+
   match evaluate(@terms) {
     :multiple_of_pi(identity) => {
       claimed = @claimed.numerator.mul_int(4)

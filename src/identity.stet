@@ -1,12 +1,15 @@
 // Decides what a sum of arctangents adds up to. Only this module can make an Identity, so whatever
 // is shown as a formula for pi has been through `evaluate`.
 import big { Integer }
-import ./product { reduced_product }
+import ./complex
+import ./product { reduced_product, whole_product }
 import ./terms { Term }
 import ./turns { count_quarters }
 
 // A sum of arctangents that's exactly `quarters` times pi/4.
 pub type Identity { pub readonly terms: List<Term>, pub readonly quarters: Integer }
+  claim @quarters.value() != 0
+  claim whole_product(@terms).lies_at(@quarters.value())
 
 pub type Value =
   | multiple_of_pi(Identity)
@@ -14,8 +17,12 @@ pub type Value =
   | uncanceled  // Some prime is left over, so the sum is no fraction of pi at all.
 
 pub fn evaluate(terms: [Term]) -> Value {
+  claim if result is :multiple_of_pi(identity) { identity.terms == terms }
+  claim if result is :zero { whole_product(terms).lies_at(0) }
+
   product = reduced_product(terms) else return :uncanceled
   eighth = product.eighth() else return :uncanceled
+  proof complex.multiples_lie_together(whole_product(terms), product.value(), eighth)
   quarters = count_quarters(terms)
   if split_turns(quarters).eighths != eighth { panic("the product and the bounds disagree") }
   if quarters.is_zero() { return :zero }
@@ -26,6 +33,8 @@ pub data Turns { full: Integer, eighths: Int }
 
 // Splits a multiple of pi/4 into full turns, and from 0 to 7 eighths of a turn more.
 pub fn split_turns(quarters: Integer) -> Turns {
+  claim 0 <= result.eighths < 8 and result.full.value() * 8 + result.eighths == quarters.value()
+
   division = quarters.div_rem_floor(Integer.from_int(8)) else panic("8 isn't zero")
   Turns { full: division.quotient, eighths: division.remainder.to_int() else panic("it's below 8") }
 }

@@ -4,6 +4,8 @@ import big { Integer }
 import ./product { coefficient_bits }
 import ./terms { Term }
 
+part proofs/turns
+
 // The angle lies from low / 2^bits to high / 2^bits, where the code that uses it knows the bits.
 pub data Bounds { low: Integer, high: Integer }
 
@@ -72,12 +74,44 @@ pub fn count_quarters(terms: [Term]) -> Integer {
   }
 }
 
+// A sum and a value of pi/4, as fractions of a unit of the bounds.
+spec data Angles { sum: Int, quarter_pi: Int, denominator: Int }
+
+spec fn Bounds.holds(self, numerator: Int, denominator: Int) -> Bool {
+  denominator > 0 and @low.value() * denominator <= numerator <= @high.value() * denominator
+}
+
 // Guesses the count, and returns it only if the bounds leave no doubt about it.
 fn settled_count(sum: Bounds, quarter_pi: Bounds) -> Integer? {
+  claim every angles: Angles {
+    if result is some(count)
+        and sum.holds(angles.sum, angles.denominator)
+        and quarter_pi.holds(angles.quarter_pi, angles.denominator) {
+      (angles.sum - count.value() * angles.quarter_pi).abs() < angles.quarter_pi
+    }
+  }
+
   count = try sum.low.div_rounded(quarter_pi.low, :half_even)
   rest = sum.add(quarter_pi.times(count.neg()))
   is_settled = quarter_pi.low.neg().compare(rest.low) < 0 and rest.high.compare(quarter_pi.low) < 0
-  if is_settled { count } else { none }
+  if not is_settled { return none }
+  prove every angles: Angles {
+    if sum.holds(angles.sum, angles.denominator)
+        and quarter_pi.holds(angles.quarter_pi, angles.denominator) {
+      (angles.sum - count.value() * angles.quarter_pi).abs() < angles.quarter_pi
+    }
+  } by {
+    ends_decide(
+      angles,
+      count.value(),
+      sum.low.value(),
+      sum.high.value(),
+      quarter_pi.low.value(),
+      quarter_pi.high.value(),
+    )
+  }
+
+  count
 }
 
 // Bounds numerator * pi / denominator minus the sum, all multiplied by the denominator.
