@@ -42,9 +42,6 @@ pub spec fn Complex.lies_at(self, quarters: Int) -> Bool {
 pub proof fn scaling_is_a_multiple(small: Complex, factor: Int) {
   require factor > 0
   claim is_positive_multiple(small.scaled(factor), small)
-
-  spec scale = Scale { factor }
-  prove scale.factor > 0 and small.scaled(factor) == small.scaled(scale.factor)
 }
 
 pub proof fn multiples_chain(a: Complex, b: Complex, c: Complex) {
@@ -84,12 +81,5 @@ pub proof fn exponents_add(base: Complex, m: Int, n: Int) {
   require m >= 0 and n >= 0
   claim base.raised(m + n) == base.raised(m).times(base.raised(n))
 
-  if n > 0 {
-    exponents_add(base, m, n - 1)
-    regroup(base.raised(m), base.raised(n - 1), base)
-  }
-}
-
-pub proof fn regroup(a: Complex, b: Complex, c: Complex) {
-  claim a.times(b).times(c) == a.times(b.times(c))
+  if n > 0 { exponents_add(base, m, n - 1) }
 }

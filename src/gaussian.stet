@@ -73,9 +73,7 @@ pub fn Gaussian.reduced(self) -> Gaussian {
   common = @real.magnitude.gcd(@imaginary.magnitude).to_integer()
   proof complex.scaling_is_a_multiple(@value(), 1)
   if common.is_zero() { return self }
-  smallest = @divided_by_integer(common) else panic("a common divisor divides both parts")
-  proof complex.scaling_is_a_multiple(smallest.value(), common.value())
-  smallest
+  @divided_by_integer(common) else panic("a common divisor divides both parts")
 }
 
 // An angle, as a number of eighths of a turn counterclockwise from 1. An eighth is pi/4.

@@ -32,6 +32,7 @@ pub fn reduced_product(terms: [Term]) -> Gaussian? {
   bits = coefficient_bits(terms)
   proof starts_at_one(terms, bits)
   for bit in reverse 0..bits {
+    // The product so far has the angle of the formula that the higher bits make.
     invariant is_positive_multiple(halved_product(terms, bit), product.value())
 
     grown = product.mul(product).mul(product_at_bit(terms, bit))

@@ -27,7 +27,6 @@ proof fn starts_at_one(terms: [Term], bits: Int) {
     size = last.coefficient.magnitude.value()
     big.bit_size_upper_bound(size)
     big.power_of_two_is_monotonic(big.bit_size(size), bits)
-    prove size / power(2, bits) == 0
   }
 }
 
@@ -63,12 +62,10 @@ proof fn square_and_multiply(terms: [Term], bit: Int) {
     base = last.signed_value()
     half = size / power(2, bit + 1)
     big.division_by_product(size, power(2, bit), 2)
-    prove half == size / power(2, bit) / 2
     complex.exponents_add(base, half, half)
     extra = if size / power(2, bit) % 2 == 1 { base } else { one() }
     prove base.raised(size / power(2, bit))
       == base.raised(half).times(base.raised(half)).times(extra)
-    prove bit_product(terms, bit) == bit_product(rest, bit).times(extra)
     interleave(halved_product(rest, bit + 1), bit_product(rest, bit), base.raised(half), extra)
   }
 }

@@ -14,6 +14,4 @@ proof fn ends_decide(angles: Angles, count: Int, low: Int, high: Int, least: Int
   prove count * smaller * angles.denominator
     <= count * angles.quarter_pi
     <= count * larger * angles.denominator
-  prove -least * angles.denominator < (low - count * larger) * angles.denominator
-  prove (high - count * smaller) * angles.denominator < least * angles.denominator
 }
