@@ -29,3 +29,19 @@ test "a product that cancels is worked out, however large its coefficients" (mul
 test "a huge product that doesn't cancel is given up" {
   expect reduced_product(sum_of([(4_000_000_000_000, 5), (-1, 239)])) is none
 }
+
+test "a true formula isn't given up when its partial products outgrow the spare bits" (
+  multiple: Int,
+) {
+  // atan(1/n) = atan(1/(n+1)) + atan(1/(n^2+n+1)). Halving a coefficient and rounding it down
+  // leaves large factors over only if the coefficients differ, so the first term is split in two.
+  n = Integer.from_int(10).pow(200)
+  whole = Integer.from_int(multiple).mul_int(3)
+  terms = [
+    Term { coefficient: Integer.from_int(multiple).mul_int(-2), denominator: n },
+    Term { coefficient: Integer.from_int(multiple).neg(), denominator: n },
+    Term { coefficient: whole, denominator: n.add_int(1) },
+    Term { coefficient: whole, denominator: n.mul(n).add(n).add_int(1) },
+  ]
+  expect reduced_product(terms) == Gaussian(1, 0)
+}
