@@ -11,5 +11,24 @@
 1. A formula that's offered or confirmed is exactly true, full turns included.
 2. A combination that adds up to zero is never offered or confirmed as a formula for pi.
 3. A true formula is never called wrong, and a wrong one is shown exactly where it fails.
-4. A discovered formula uses only the denominators and the primes that I chose.
+4. A discovered formula uses only the denominators and the primes that I chose, apart from 2.
 5. Formulas are listed from least work to most, none twice, and no cheaper one is left out.
+
+## Other rules
+- Only minimal formulas are listed, from which no denominator can be left out. Their coefficients
+  have no common factor, their terms go from the smallest denominator up, and their multiple of pi
+  is positive.
+- Of two formulas with the same measure, the one with fewer terms comes first, and then the one
+  whose largest denominator is smaller.
+- With `--from 1`, `pi/4 = atan(1/1)` is a formula too. Its measure is infinite, so it comes last.
+- A prime of the form 4k+3 is accepted and has no effect, which the heading says. A number that's no
+  prime is refused, and so is a range with no prime in it.
+- `discover` and `factor` take denominators up to 2^63-1. If the solver's numbers outgrow 64 bits,
+  which takes coefficients in the billions, `discover` says so and exits with 2.
+- When `discover` finds no formula, it says how many minimal combinations add up to zero.
+- `verify` doesn't confirm a sum of zero, even if it's written as `0 = ...`, and exits with 1.
+- `verify` also reads `arctan`, `arccot`, `atan(1)`, `π`, `Pi`, `PI`, `−`, and `*`, `·` or `×` after a
+  coefficient. One side has to be a fraction of pi or 0, and the other a sum of arctangents.
+- `verify` splits off every prime up to 30,000. Larger ones may be shown multiplied together, where
+  every term has them in the same proportion.
+- If a wrong formula's product is too large to work out, its error is given only to four digits.
