@@ -65,15 +65,15 @@ in the command line, and 3 if the output couldn't be written.
 - The fast multiplication gives a number with exactly the angle of the whole product of (n+i)^c.
 - In every formula that's offered or confirmed, that product lies exactly on an axis or a diagonal,
   and the multiple of pi/4 that it's given isn't zero.
-- A count of turns is accepted only if every angle within its bounds is less than pi/4 away from it.
-  That the bounds do hold the true sum is only tested.
-- A formula whose sum was found to be a multiple of pi/4 other than zero is confirmed if and only if
-  its fraction of pi equals that multiple.
+- The check on a count of turns passes only if every angle within the bounds that it's given is less
+  than pi/4 away from that count. That it's given bounds that hold the true sum is only tested.
+- A formula is confirmed only if its fraction of pi equals the multiple that was counted, and is told
+  that it has the wrong multiple only if it doesn't.
 
 **Checked on every call:** the count of turns agrees with the direction of the product, and in
 `verify`, the factors cancel exactly when the product says so. The program stops if they don't.
 
-**Only tested:** the bounds from the arctangent series, that a true formula's product is never given
-up as too large, reading and printing formulas, factoring, the size of an error, the ranking, and
+**Only tested:** the bounds from the arctangent series, that a true formula is always recognized,
+however large, reading and printing formulas, factoring, the size of an error, the ranking, and
 that the search keeps to your choices and misses nothing cheaper. The search is compared with trying
 every subset, and with published formulas.
