@@ -1,6 +1,6 @@
 // An equation between a fraction of pi and a sum of arctangents, which may be true or false.
 import big { Integer }
-import ./identity { Identity, evaluate }
+import ./identity { Identity, evaluate, split_turns }
 import ./terms { Term }
 
 // Stands for numerator * pi / denominator.
@@ -12,8 +12,16 @@ pub spec fn PiFraction.equals_quarters(self, quarters: Int) -> Bool {
 
 // Returns quarters * pi/4 in its lowest terms.
 pub fn PiFraction.of_quarters(quarters: Integer) -> PiFraction {
-  twos = min(quarters.magnitude.trailing_zeros() else 2, 2)
-  PiFraction { numerator: quarters.shr(twos), denominator: Integer.from_int(4 >> twos) }
+  claim result.equals_quarters(quarters.value())
+  claim result.denominator.value() == 1 or result.numerator.value() % 2 != 0
+
+  (twos, denominator) = match split_turns(quarters).eighths {
+    0 | 4 => (2, 1)
+    2 | 6 => (1, 2)
+    else => (0, 4)
+  }
+
+  PiFraction { numerator: quarters.shr(twos), denominator: Integer.from_int(denominator) }
 }
 
 pub PiFraction is Shown {
@@ -28,6 +36,8 @@ pub PiFraction is Shown {
 pub data Formula { claimed: PiFraction, terms: List<Term> }
 
 pub fn Formula.of(identity: Identity) -> Formula {
+  claim result.terms == identity.terms and result.claimed.equals_quarters(identity.quarters.value())
+
   Formula { claimed: PiFraction.of_quarters(identity.quarters), terms: identity.terms }
 }
 

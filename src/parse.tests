@@ -38,6 +38,28 @@ test "an error says where it is" {
   expect reread("pi/4 = [1] = pi/2") == "12: expected +, - or the end"
 }
 
+// A number of up to 400 bits.
+data Large { top: Int, shift: Int } where 0 <= shift <= 336
+
+fn Large.integer(self) -> Integer { Integer.from_int(@top).shl(@shift) }
+
+fn Large.positive(self) -> Integer { @integer().abs().add_int(1) }
+
+test "any fraction of pi and any large terms read back the same" (
+  numerator: Large,
+  denominator: Large,
+  pairs: [(Large, Large); 3],
+) {
+  // Zero is written with no denominator.
+  below = if numerator.top == 0 { Integer.from_int(1) } else { denominator.positive() }
+  formula = Formula {
+    claimed: PiFraction { numerator: numerator.integer(), denominator: below },
+    terms: pairs.map(((c, n)) => Term { coefficient: c.integer(), denominator: n.positive() }),
+  }
+
+  expect parse_formula("{formula}") == formula
+}
+
 test "what's written reads back the same" (quarters: Int, first: SmallTerm, more: List<SmallTerm>) {
   formula = Formula {
     claimed: PiFraction.of_quarters(Integer.from_int(quarters)),
