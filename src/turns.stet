@@ -1,7 +1,11 @@
 // Counts the turns in a sum of arctangents, which its product can't show. No float is used: each
 // angle is held between two fractions whose denominator is a power of two.
-import big { Integer }
+import big { Integer, power }
 import ./product { coefficient_bits }
+import ./series {
+  Fraction, Interval, Length, quarter_pi_series, series, series_term, sum_series, angle_series,
+  intervals_add, intervals_scale,
+}
 import ./terms { Term }
 
 part proofs/turns
@@ -9,11 +13,19 @@ part proofs/turns
 // The angle lies from low / 2^bits to high / 2^bits, where the code that uses it knows the bits.
 pub data Bounds { low: Integer, high: Integer }
 
+pub spec fn Bounds.at(self, bits: Int) -> Interval {
+  Interval { low: @low.value(), high: @high.value(), unit: power(2, bits) }
+}
+
 fn Bounds.add(self, other: Bounds) -> Bounds {
+  claim every bits: Size { result.at(bits) == @at(bits).plus(other.at(bits)) }
+
   Bounds { low: @low.add(other.low), high: @high.add(other.high) }
 }
 
 fn Bounds.times(self, factor: Integer) -> Bounds {
+  claim every bits: Size { result.at(bits) == @at(bits).times(factor.value()) }
+
   if factor.negative {
     Bounds { low: @high.mul(factor), high: @low.mul(factor) }
   } else {
@@ -22,6 +34,10 @@ fn Bounds.times(self, factor: Integer) -> Bounds {
 }
 
 fn floor_div(dividend: Integer, divisor: Integer) -> Integer {
+  claim if dividend.value() >= 0 and divisor.value() > 0 {
+    result.value() == dividend.value() / divisor.value()
+  }
+
   division = dividend.div_rem_floor(divisor) else panic("the divisor isn't zero")
   division.quotient
 }
@@ -32,29 +48,55 @@ fn floor_div(dividend: Integer, divisor: Integer) -> Integer {
 // those that are left out add up to less than the first of them, which is below one unit too.
 fn series_bounds(n: Integer, bits: Size) -> Bounds {
   require n.compare(Integer.from_int(1)) > 0
+  claim every length: Length {
+    if length.count >= bits { result.at(bits).contains(series(n.value(), length.count)) }
+  }
 
+  spec unit = power(2, bits)
   square = n.mul(n)
-  var power = floor_div(Integer.from_int(1).shl(bits), n), sum = Integer.from_int(0), count = 0
-  while not power.is_zero() {
-    term = floor_div(power, Integer.from_int(2 * count + 1))
+  var scaled = floor_div(Integer.from_int(1).shl(bits), n), sum = Integer.from_int(0), count = 0
+  while not scaled.is_zero() {
+    invariant 0 <= count <= bits and scaled.value() == unit / power(n.value(), 2 * count + 1)
+    invariant around(sum.value(), count, unit).contains(series(n.value(), count))
+
+    proof one_more_term(n.value(), count, sum.value(), unit)
+    proof next_power(n.value(), count, bits)
+    term = floor_div(scaled, Integer.from_int(2 * count + 1))
     sum = if count % 2 == 0 { sum.add(term) } else { sum.sub(term) }
-    power = floor_div(power, square)
+    scaled = floor_div(scaled, square)
     count += 1
   }
 
+  proof the_rest_is_small(n.value(), count, sum.value(), unit)
   Bounds { low: sum.sub_int(count + 1), high: sum.add_int(count + 1) }
 }
 
 // pi/4 is atan(1/2) + atan(1/3), since (2+i)(3+i) = 5+5i and that sum is less than a turn.
 fn quarter_pi_bounds(bits: Size) -> Bounds {
-  series_bounds(Integer.from_int(2), bits).add(series_bounds(Integer.from_int(3), bits))
+  claim every length: Length {
+    if length.count >= bits { result.at(bits).contains(quarter_pi_series(length.count)) }
+  }
+
+  half = series_bounds(Integer.from_int(2), bits)
+  third = series_bounds(Integer.from_int(3), bits)
+  proof halves_and_thirds_add(half.at(bits), third.at(bits))
+  half.add(third)
 }
 
 fn sum_bounds(terms: [Term], bits: Size) -> Bounds {
+  claim every length: Length {
+    if length.count >= bits { result.at(bits).contains(sum_series(terms, length.count)) }
+  }
+
   var sum = Bounds { low: Integer.from_int(0), high: Integer.from_int(0) }
-  for term in terms {
+  for at, term in terms {
+    invariant every length: Length {
+      if length.count >= bits { sum.at(bits).contains(sum_series(terms[..at], length.count)) }
+    }
+
     is_one = term.denominator.to_int() == 1
     angle = if is_one { quarter_pi_bounds(bits) } else { series_bounds(term.denominator, bits) }
+    proof one_more_angle(terms, at, sum.at(bits), angle.at(bits))
     sum = sum.add(angle.times(term.coefficient))
   }
 

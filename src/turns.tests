@@ -21,6 +21,32 @@ test "the bounds on pi/4 hold its known bits, tightly, at every precision" {
   }
 }
 
+// Returns atan(1/n) * 2^bits, a little too low. It uses Euler's series, in which no term is
+// subtracted, and atan(1/1) is no special case.
+fn eulers_arctangent(n: Integer, bits: Size) -> Integer {
+  norm = n.mul(n).add_int(1)
+  var term = n.shl(bits).div_rounded(norm, :down), sum = Integer.from_int(0), index = 0
+  while term is some(next) and not next.is_zero() {
+    sum = sum.add(next)
+    index += 1
+    term = next.mul_int(2 * index).div_rounded(norm.mul_int(2 * index + 1), :down)
+  }
+
+  sum
+}
+
+test "the bounds on an angle hold Euler's series for it, tightly, far past a float's bits" {
+  n = Integer.from_int(each(1, 2, 3, 5, 239, Int.max_value())).pow(each(1, 4))
+  factor = each(1, -1, 12)
+  for bits in [0, 1, 2, 7, 31, 64, 65, 300, 1000] {
+    found = sum_bounds([Term { coefficient: Integer.from_int(factor), denominator: n }], bits)
+    finer = eulers_arctangent(n, bits + 64).mul_int(factor)
+    expect found.low.shl(64).compare(finer) < 0 and finer.compare(found.high.shl(64)) < 0
+    expect found.high.sub(found.low).to_int() is some(width)
+      and width <= factor.abs() * (2 * bits + 6)
+  }
+}
+
 test "the bounds on a sum hold its value as a float" (sum: SmallSum) {
   scaled = sum.sum(term => F64(term.coefficient) * (1.0 / F64(term.denominator)).atan()).ldexp(30)
   found = sum_bounds(terms_of(sum), 30)

@@ -1,4 +1,4 @@
-// Why comparing the ends of the bounds settles the count.
+// Why the bounds hold the series, and why comparing their ends settles the count.
 part of turns
 
 // What holds at the ends of the bounds holds between them.
@@ -14,4 +14,120 @@ proof fn ends_decide(angles: Angles, count: Int, low: Int, high: Int, least: Int
   prove count * smaller * angles.denominator
     <= count * angles.quarter_pi
     <= count * larger * angles.denominator
+}
+
+spec fn around(middle: Int, radius: Int, unit: Int) -> Interval {
+  Interval { low: middle - radius, high: middle + radius, unit }
+}
+
+// Each term that's rounded down widens the bounds by one unit.
+proof fn one_more_term(n: Int, count: Int, sum: Int, unit: Int) {
+  require n > 1 and count >= 0 and unit > 0
+  require around(sum, count, unit).contains(series(n, count))
+
+  spec term = unit / power(n, 2 * count + 1) / (2 * count + 1)
+  spec next = if count % 2 == 0 { sum + term } else { sum - term }
+  claim around(next, count + 1, unit).contains(series(n, count + 1))
+
+  big.division_by_product(unit, power(n, 2 * count + 1), 2 * count + 1)
+  exact = series_term(n, count)
+  prove term == unit / exact.bottom
+  rounded = next - sum
+  prove around(rounded, 1, unit).contains(exact)
+  intervals_add(around(sum, count, unit), series(n, count), around(rounded, 1, unit), exact)
+}
+
+proof fn next_power(n: Int, count: Int, bits: Int) {
+  require n > 1 and count >= 0 and bits >= 0
+
+  spec scaled = power(2, bits) / power(n, 2 * count + 1)
+  claim scaled / (n * n) == power(2, bits) / power(n, 2 * count + 3)
+  claim if scaled != 0 { count < bits }
+
+  prove power(n, 2 * count + 3) == power(n, 2 * count + 1) * (n * n)
+  big.division_by_product(power(2, bits), power(n, 2 * count + 1), n * n)
+  if count >= bits { powers_grow(n, bits, 2 * count + 1) }
+}
+
+proof fn powers_grow(n: Int, small: Int, large: Int) {
+  require n > 1 and 0 <= small < large
+  claim power(2, small) < power(n, large)
+
+  if small > 0 { powers_grow(n, small - 1, large - 1) }
+}
+
+// Once a term rounds to zero, the bounds hold the series both with it and without it.
+proof fn the_rest_is_small(n: Int, count: Int, sum: Int, unit: Int) {
+  require n > 1 and count >= 0 and unit > 0 and unit / power(n, 2 * count + 1) == 0
+  require around(sum, count, unit).contains(series(n, count))
+  claim every length: Length {
+    if length.count >= count {
+      around(sum, count + 1, unit).contains(series(n, length.count))
+    }
+  } by {
+    one_more_term(n, count, sum, unit)
+    series_stays_between(n, count, length.count, around(sum, count + 1, unit))
+  }
+}
+
+// This is Leibniz's test: the series at each length lies between the two lengths before it.
+proof fn series_stays_between(n: Int, start: Int, length: Int, within: Interval) {
+  require n > 1 and 0 <= start <= length
+  require within.contains(series(n, start))
+  require within.contains(series(n, start + 1))
+  decreases length - start
+  claim within.contains(series(n, length))
+
+  if length > start {
+    prove power(n, 2 * start + 3) == power(n, 2 * start + 1) * (n * n)
+    prove 0 < series_term(n, start).bottom <= series_term(n, start + 1).bottom
+    step_back(series(n, start), series_term(n, start), series_term(n, start + 1), within)
+    series_stays_between(n, start + 1, length, within)
+  }
+}
+
+proof fn step_back(start: Fraction, out: Fraction, back: Fraction, within: Interval) {
+  require back.top == -out.top and 0 < out.bottom <= back.bottom
+  require within.contains(start) and within.contains(start.plus(out))
+  claim within.contains(start.plus(out).plus(back))
+
+  // The end is a weighted mean of the two sums before it.
+  Interval { low, high, unit } = within
+  middle = start.plus(out)
+  end = middle.plus(back)
+  (near, far) = (out.bottom * out.bottom, back.bottom - out.bottom)
+  prove end.top == near * start.top + far * middle.top
+  prove end.bottom == near * start.bottom + far * middle.bottom
+  prove near * (low * start.bottom) <= near * (start.top * unit) <= near * (high * start.bottom)
+  prove far * (low * middle.bottom) <= far * (middle.top * unit) <= far * (high * middle.bottom)
+}
+
+proof fn halves_and_thirds_add(half: Interval, third: Interval) {
+  require half.unit == third.unit
+  claim every length: Length {
+    if half.contains(series(2, length.count)) and third.contains(series(3, length.count)) {
+      half.plus(third).contains(quarter_pi_series(length.count))
+    }
+  } by {
+    intervals_add(half, series(2, length.count), third, series(3, length.count))
+  }
+}
+
+proof fn one_more_angle(terms: [Term], at: Int, sum: Interval, angle: Interval) {
+  require 0 <= at < terms.size and sum.unit == angle.unit
+
+  spec n = terms[at].denominator.value()
+  spec factor = terms[at].coefficient.value()
+  claim every length: Length {
+    if sum.contains(sum_series(terms[..at], length.count))
+        and angle.contains(angle_series(n, length.count)) {
+      sum.plus(angle.times(factor)).contains(sum_series(terms[..at + 1], length.count))
+    }
+  } by {
+    (before, exact) = (sum_series(terms[..at], length.count), angle_series(n, length.count))
+    if sum.contains(before) and angle.contains(exact) {
+      intervals_scale(angle, exact, factor)
+      intervals_add(sum, before, angle.times(factor), exact.times(factor))
+    }
+  }
 }

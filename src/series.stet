@@ -1,0 +1,82 @@
+// Arctangents as mathematics, for stating claims. Nothing here is part of the program.
+//
+// A claim can't name a real number, so it speaks of the series 1/n - 1/3n^3 + 1/5n^5 - ..., cut off
+// at some length. What's bounded at every length from some point on is bounded in the limit too,
+// and that limit is atan(1/n).
+import big { power }
+import ./terms { Term }
+
+// An exact fraction, whose bottom is positive.
+pub spec data Fraction { top: Int, bottom: Int }
+
+pub spec fn Fraction.plus(self, other: Fraction) -> Fraction {
+  Fraction { top: @top * other.bottom + other.top * @bottom, bottom: @bottom * other.bottom }
+}
+
+pub spec fn Fraction.times(self, factor: Int) -> Fraction {
+  Fraction { top: @top * factor, bottom: @bottom }
+}
+
+// The numbers from low / unit to high / unit.
+pub spec data Interval { low: Int, high: Int, unit: Int }
+
+pub spec fn Interval.contains(self, x: Fraction) -> Bool {
+  x.bottom > 0 and @low * x.bottom <= x.top * @unit <= @high * x.bottom
+}
+
+pub spec fn Interval.plus(self, other: Interval) -> Interval {
+  Interval { low: @low + other.low, high: @high + other.high, unit: @unit }
+}
+
+pub spec fn Interval.times(self, factor: Int) -> Interval {
+  (low, high) = if factor < 0 { (@high, @low) } else { (@low, @high) }
+  Interval { low: low * factor, high: high * factor, unit: @unit }
+}
+
+pub proof fn intervals_add(a: Interval, x: Fraction, b: Interval, y: Fraction) {
+  require a.contains(x) and b.contains(y) and a.unit == b.unit
+  claim a.plus(b).contains(x.plus(y))
+
+  prove a.low * x.bottom * y.bottom <= x.top * a.unit * y.bottom <= a.high * x.bottom * y.bottom
+  prove b.low * y.bottom * x.bottom <= y.top * b.unit * x.bottom <= b.high * y.bottom * x.bottom
+}
+
+pub proof fn intervals_scale(a: Interval, x: Fraction, factor: Int) {
+  require a.contains(x)
+  claim a.times(factor).contains(x.times(factor))
+
+  (low, scaled, high) = (a.low * x.bottom, x.top * a.unit, a.high * x.bottom)
+  prove if factor >= 0 { low * factor <= scaled * factor <= high * factor }
+  prove if factor < 0 { high * factor <= scaled * factor <= low * factor }
+}
+
+// A number of terms of a series, with no limit on its size.
+pub spec data Length { count: Int }
+
+pub spec fn series_term(n: Int, index: Int) -> Fraction {
+  Fraction {
+    top: if index % 2 == 0 { 1 } else { -1 },
+    bottom: (2 * index + 1) * power(n, 2 * index + 1),
+  }
+}
+
+// The first `length` terms of the series for atan(1/n).
+pub spec fn series(n: Int, length: Int) -> Fraction {
+  if length <= 0 { return Fraction { top: 0, bottom: 1 } }
+  series(n, length - 1).plus(series_term(n, length - 1))
+}
+
+// This is Euler's pi/4 = atan(1/2) + atan(1/3).
+pub spec fn quarter_pi_series(length: Int) -> Fraction { series(2, length).plus(series(3, length)) }
+
+// atan(1/1) is pi/4.
+pub spec fn angle_series(n: Int, length: Int) -> Fraction {
+  if n == 1 { quarter_pi_series(length) } else { series(n, length) }
+}
+
+// A sum of arctangents, with each one's series cut off at `length`.
+pub spec fn sum_series(terms: [Term], length: Int) -> Fraction {
+  last = terms.last() else return Fraction { top: 0, bottom: 1 }
+  angle = angle_series(last.denominator.value(), length)
+  sum_series(terms[..terms.size - 1], length).plus(angle.times(last.coefficient.value()))
+}
