@@ -1,6 +1,6 @@
 // An equation between a fraction of pi and a sum of arctangents, which may be true or false.
 import big { Integer }
-import ./identity { Identity, evaluate, split_turns }
+import ./identity { Identity, adds_up_to, evaluate, split_turns }
 import ./terms { Term }
 
 // Stands for numerator * pi / denominator.
@@ -72,6 +72,8 @@ pub fn Formula.judge(self) -> Verdict {
   claim if result is :wrong_multiple(identity) {
     identity.terms == @terms and not @claimed.equals_quarters(identity.quarters.value())
   }
+
+  claim if result is :adds_up_to_zero { adds_up_to(@terms, 0) }
 
   // Nobody is told that a sum of zero gives pi.
   claim if @claimed.numerator.value() == 0 { result is not :confirmed(_) }

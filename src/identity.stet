@@ -3,13 +3,29 @@
 import big { Integer }
 import ./complex
 import ./product { reduced_product, whole_product }
+import ./series { is_near }
 import ./terms { Term }
 import ./turns { count_quarters }
+
+// The sum is exactly `quarters` times pi/4. The product says so apart from full turns, and the
+// series leave no room for one.
+pub spec fn adds_up_to(terms: [Term], quarters: Int) -> Bool {
+  whole_product(terms).lies_at(quarters) and is_near(terms, quarters)
+}
 
 // A sum of arctangents that's exactly `quarters` times pi/4.
 pub type Identity { pub readonly terms: List<Term>, pub readonly quarters: Integer }
   claim @quarters.value() != 0
-  claim whole_product(@terms).lies_at(@quarters.value())
+  claim adds_up_to(@terms, @quarters.value())
+
+// No sum adds up to two multiples, so an Identity for pi/4 rules out both 9pi/4 and zero.
+pub proof fn only_one_multiple(terms: [Term], a: Int, b: Int) {
+  require adds_up_to(terms, a) and adds_up_to(terms, b)
+  claim a == b
+
+  series.near_multiples_are_neighbors(terms, a, b)
+  prove a.floor_mod(8) == b.floor_mod(8)
+}
 
 pub type Value =
   | multiple_of_pi(Identity)
@@ -18,7 +34,7 @@ pub type Value =
 
 pub fn evaluate(terms: [Term]) -> Value {
   claim if result is :multiple_of_pi(identity) { identity.terms == terms }
-  claim if result is :zero { whole_product(terms).lies_at(0) }
+  claim if result is :zero { adds_up_to(terms, 0) }
 
   product = reduced_product(terms) else return :uncanceled
   eighth = product.eighth() else return :uncanceled

@@ -80,3 +80,42 @@ pub spec fn sum_series(terms: [Term], length: Int) -> Fraction {
   angle = angle_series(last.denominator.value(), length)
   sum_series(terms[..terms.size - 1], length).plus(angle.times(last.coefficient.value()))
 }
+
+// With each series cut off at `length`, the sum is less than pi/4 away from quarters * pi/4.
+pub spec fn is_near_at(terms: [Term], quarters: Int, length: Int) -> Bool {
+  (sum, quarter_pi) = (sum_series(terms, length), quarter_pi_series(length))
+  gap = sum.plus(quarter_pi.times(-quarters))
+  sum.bottom > 0 and quarter_pi.bottom > 0 and gap.top.abs() < quarter_pi.top * sum.bottom
+}
+
+// The sum of the arctangents themselves is at most pi/4 away from quarters * pi/4.
+pub spec fn is_near(terms: [Term], quarters: Int) -> Bool {
+  any start: Length { is_near_from(terms, quarters, start) }
+}
+
+pub spec fn is_near_from(terms: [Term], quarters: Int, start: Length) -> Bool {
+  every length: Length {
+    if length.count >= start.count { is_near_at(terms, quarters, length.count) }
+  }
+}
+
+pub proof fn near_from(terms: [Term], quarters: Int, start: Length) {
+  require is_near_from(terms, quarters, start)
+  claim is_near(terms, quarters)
+}
+
+pub proof fn near_multiples_are_neighbors(terms: [Term], a: Int, b: Int) {
+  require is_near(terms, a) and is_near(terms, b)
+  claim (a - b).abs() <= 1
+
+  prove every s: Length {
+    every t: Length {
+      if is_near_from(terms, a, s) and is_near_from(terms, b, t) { (a - b).abs() <= 1 }
+    }
+  } by {
+    length = Length { count: max(s.count, t.count) }
+    prove is_near_at(terms, a, length.count) and is_near_at(terms, b, length.count)
+    quarter = quarter_pi_series(length.count).top * sum_series(terms, length.count).bottom
+    prove quarter > 0 and -2 * quarter < (a - b) * quarter < 2 * quarter
+  }
+}

@@ -3,8 +3,8 @@
 import big { Integer, power }
 import ./product { coefficient_bits }
 import ./series {
-  Fraction, Interval, Length, quarter_pi_series, series, series_term, sum_series, angle_series,
-  intervals_add, intervals_scale,
+  Fraction, Interval, Length, quarter_pi_series, series, series_term, sum_series, is_near,
+  is_near_at, near_from, angle_series, intervals_add, intervals_scale,
 }
 import ./terms { Term }
 
@@ -106,9 +106,19 @@ fn sum_bounds(terms: [Term], bits: Size) -> Bounds {
 // Returns a whole number k such that the sum is less than pi/4 away from k * pi/4. So if the sum is
 // a multiple of pi/4 at all, it's that one.
 pub fn count_quarters(terms: [Term]) -> Integer {
+  claim is_near(terms, result.value())
+
   var bits: Size = coefficient_bits(terms) + 32
   loop {
-    if settled_count(sum_bounds(terms, bits), quarter_pi_bounds(bits)) is some(count) {
+    (sum, quarter_pi) = (sum_bounds(terms, bits), quarter_pi_bounds(bits))
+    if settled_count(sum, quarter_pi) is some(count) {
+      prove every length: Length {
+        if length.count >= bits { is_near_at(terms, count.value(), length.count) }
+      } by {
+        settled_is_near(terms, count.value(), length.count, sum, quarter_pi, bits)
+      }
+
+      proof near_from(terms, count.value(), Length { count: bits })
       return count
     }
 

@@ -131,3 +131,37 @@ proof fn one_more_angle(terms: [Term], at: Int, sum: Interval, angle: Interval) 
     }
   }
 }
+
+// Puts the two series over one denominator, where `settled_count`'s claim applies to them.
+proof fn settled_is_near(
+  terms: [Term],
+  count: Int,
+  length: Int,
+  sum: Bounds,
+  quarter_pi: Bounds,
+  bits: Int,
+) {
+  require sum.at(bits).contains(sum_series(terms, length))
+  require quarter_pi.at(bits).contains(quarter_pi_series(length))
+  require every angles: Angles {
+    if sum.holds(angles.sum, angles.denominator)
+        and quarter_pi.holds(angles.quarter_pi, angles.denominator) {
+      (angles.sum - count * angles.quarter_pi).abs() < angles.quarter_pi
+    }
+  }
+
+  claim is_near_at(terms, count, length)
+
+  (x, y, unit) = (sum_series(terms, length), quarter_pi_series(length), power(2, bits))
+  angles = Angles {
+    sum: x.top * unit * y.bottom,
+    quarter_pi: y.top * unit * x.bottom,
+    denominator: x.bottom * y.bottom,
+  }
+
+  prove sum.holds(angles.sum, angles.denominator)
+  prove quarter_pi.holds(angles.quarter_pi, angles.denominator)
+  prove (angles.sum - count * angles.quarter_pi).abs() < angles.quarter_pi
+  gap = x.plus(y.times(-count)).top
+  prove -(y.top * x.bottom) * unit < gap * unit < y.top * x.bottom * unit
+}
