@@ -17,6 +17,10 @@ pub spec fn Complex.scaled(self, factor: Int) -> Complex {
   Complex { x: @x * factor, y: @y * factor }
 }
 
+pub spec fn Complex.conjugate(self) -> Complex { Complex { x: @x, y: -@y } }
+
+pub spec fn Complex.norm(self) -> Int { @x * @x + @y * @y }
+
 // A whole number with no limit on its size.
 pub spec data Scale { factor: Int }
 
@@ -37,6 +41,15 @@ pub spec fn Complex.lies_at(self, quarters: Int) -> Bool {
     6 => @y < 0 and @x == 0
     else => @y < 0 and @x == -@y
   }
+}
+
+// The number's angle is some multiple of pi/4.
+pub spec fn Complex.is_on_an_eighth(self) -> Bool {
+  any eighth in 0..8 { @lies_at(eighth) }
+}
+
+pub proof fn norms_multiply(a: Complex, b: Complex) {
+  claim a.times(b).norm() == a.norm() * b.norm()
 }
 
 pub proof fn scaling_is_a_multiple(small: Complex, factor: Int) {

@@ -2,6 +2,7 @@
 // atan(1/n), which is what turns a sum of arctangents into a question about whole numbers.
 import big { Integer }
 import ./complex { Complex, Scale, is_positive_multiple }
+import ./divisors { bezout }
 
 pub data Gaussian { real: Integer, imaginary: Integer }
 
@@ -25,7 +26,11 @@ pub fn Gaussian.conjugate(self) -> Gaussian {
 }
 
 // Returns the square of the distance from zero.
-pub fn Gaussian.norm(self) -> Integer { @real.mul(@real).add(@imaginary.mul(@imaginary)) }
+pub fn Gaussian.norm(self) -> Integer {
+  claim result.value() == @value().norm() and result.magnitude.value() == @value().norm()
+
+  @real.mul(@real).add(@imaginary.mul(@imaginary))
+}
 
 // Returns none unless the divisor goes into both parts exactly.
 fn Gaussian.divided_by_integer(self, divisor: Integer) -> Gaussian? {
@@ -74,6 +79,23 @@ pub fn Gaussian.reduced(self) -> Gaussian {
   proof complex.scaling_is_a_multiple(@value(), 1)
   if common.is_zero() { return self }
   @divided_by_integer(common) else panic("a common divisor divides both parts")
+}
+
+// Returns true if the parts have no common factor. The library's gcd is several times as fast as
+// this, but isn't proved to be the greatest.
+pub fn Gaussian.is_reduced(self) -> Bool {
+  claim result == (bezout(@real.value(), @imaginary.value()).gcd == 1)
+
+  var larger = copy @real, smaller = copy @imaginary
+  while larger.div_rem_floor(smaller) is some(division) {
+    invariant bezout(larger.value(), smaller.value()).gcd
+      == bezout(@real.value(), @imaginary.value()).gcd
+
+    prove division.remainder.value() == larger.value().floor_mod(smaller.value())
+    larger = replace(edit smaller, division.remainder)
+  }
+
+  larger.abs().to_int() == 1
 }
 
 // An angle, as a number of eighths of a turn counterclockwise from 1. An eighth is pi/4.

@@ -3,6 +3,11 @@ expect Gaussian(239, 1).norm().to_int() == 57122
 expect Gaussian(-12, 18).reduced() == Gaussian(-2, 3)
 expect Gaussian(0, 0).reduced() == Gaussian(0, 0)
 
+test "a number is reduced if its parts have no common factor" {
+  (real, imaginary) = (each(-6..=6), each(-6..=6))
+  expect Gaussian(real, imaginary).is_reduced() == (real.gcd(imaginary) == 1)
+}
+
 test "numbers are written as they are by hand" {
   numbers = [(3, 2), (3, -2), (-1, 1), (1, -1), (0, 1), (0, -4), (-7, 0), (0, 0)]
   expect numbers.map(((a, b)) => "{Gaussian(a, b)}").join(" ") == "3+2i 3-2i -1+i 1-i i -4i -7 0"

@@ -2,10 +2,11 @@
 // angle, apart from full turns, and a negative c stands for a power of n-i.
 import big { power }
 import ./complex { Complex, is_positive_multiple, one }
+import ./divisors { bezout }
 import ./gaussian { Gaussian }
 import ./terms { Term }
 
-part proofs/product
+part proofs/giving_up, proofs/product
 
 // The product as the textbook has it, with nothing divided out.
 pub spec fn whole_product(terms: [Term]) -> Complex {
@@ -26,8 +27,9 @@ const spare_bits = 256
 // cheap.
 pub fn reduced_product(terms: [Term]) -> Gaussian? {
   claim if result is some(product) { is_positive_multiple(whole_product(terms), product.value()) }
+  claim if result is none { not whole_product(terms).is_on_an_eighth() }
 
-  max_norm_bits = terms.sum(term => term.number().norm().magnitude.bit_length()) + spare_bits
+  needed_bits = norm_bits(terms)
   var product = Gaussian(1, 0)
   bits = coefficient_bits(terms)
   proof starts_at_one(terms, bits)
@@ -39,11 +41,31 @@ pub fn reduced_product(terms: [Term]) -> Gaussian? {
     smallest = grown.reduced()
     proof step_keeps_the_angle(terms, bit, product.value(), smallest.value())
     product = smallest
-    if product.norm().magnitude.bit_length() > max_norm_bits { return none }
+    if product.norm().magnitude.bit_length() > needed_bits + spare_bits and product.is_reduced() {
+      proof never_comes_back(terms, bit, product.value(), needed_bits)
+      return none
+    }
   }
 
   proof ends_at_the_whole(terms)
   product
+}
+
+// Returns enough bits for the norm of the product of each n+i, taken once.
+fn norm_bits(terms: [Term]) -> Int {
+  claim result >= 0 and norm_product(terms) <= power(2, result)
+
+  var total = 0
+  for at, term in terms {
+    invariant total >= 0 and norm_product(terms[..at]) <= power(2, total)
+
+    bits = term.signed_number().norm().magnitude.bit_length()
+    proof big.exponents_add(2, total, bits)
+    prove norm_product(terms[..at]) * term.signed_value().norm() <= power(2, total) * power(2, bits)
+    total += bits
+  }
+
+  total
 }
 
 // Returns how many bits the longest coefficient has.
