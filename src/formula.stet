@@ -1,7 +1,10 @@
 // An equation between a fraction of pi and a sum of arctangents, which may be true or false.
 import big { Integer }
-import ./identity { Identity, adds_up_to, evaluate, split_turns }
+import ./identity { Identity, adds_up_to, evaluate, only_one_multiple, split_turns }
+import ./product { whole_product }
 import ./terms { Term }
+
+part proofs/formula
 
 // Stands for numerator * pi / denominator.
 pub data PiFraction { numerator: Integer, denominator: Integer } where denominator.sign() > 0
@@ -35,10 +38,24 @@ pub PiFraction is Shown {
 
 pub data Formula { claimed: PiFraction, terms: List<Term> }
 
+// A multiple of pi/4, with no limit on its size.
+pub spec data Quarters { count: Int }
+
+// Both sides are the same multiple of pi/4. No other fraction of pi has a rational tangent, so no
+// other can be such a sum.
+pub spec fn Formula.is_true(self) -> Bool {
+  any quarters: Quarters {
+    @claimed.equals_quarters(quarters.count) and adds_up_to(@terms, quarters.count)
+  }
+}
+
 pub fn Formula.of(identity: Identity) -> Formula {
   claim result.terms == identity.terms and result.claimed.equals_quarters(identity.quarters.value())
+  claim result.is_true() and result.claimed.numerator.value() != 0
 
-  Formula { claimed: PiFraction.of_quarters(identity.quarters), terms: identity.terms }
+  formula = Formula { claimed: PiFraction.of_quarters(identity.quarters), terms: identity.terms }
+  proof truth_is_settled(formula, Quarters { count: identity.quarters.value() })
+  formula
 }
 
 pub Formula is Shown {
@@ -65,6 +82,16 @@ table sign_before(is_first: Bool, is_negative: Bool) -> Str {
 pub type Verdict = confirmed(Identity) | wrong_multiple(Identity) | adds_up_to_zero | uncanceled
 
 pub fn Formula.judge(self) -> Verdict {
+  // Every true formula for pi is confirmed, and nothing else is.
+  claim (result is :confirmed(_)) == (@is_true() and @claimed.numerator.value() != 0)
+
+  // A true formula is never called wrong, even if both its sides are zero.
+  claim if @is_true() { result is :confirmed(_) | :adds_up_to_zero }
+
+  // Each other verdict names the step that fails.
+  claim (result is :uncanceled) == not whole_product(@terms).is_on_an_eighth()
+  claim (result is :adds_up_to_zero) == adds_up_to(@terms, 0)
+
   claim if result is :confirmed(identity) {
     identity.terms == @terms and @claimed.equals_quarters(identity.quarters.value())
   }
@@ -73,18 +100,23 @@ pub fn Formula.judge(self) -> Verdict {
     identity.terms == @terms and not @claimed.equals_quarters(identity.quarters.value())
   }
 
-  claim if result is :adds_up_to_zero { adds_up_to(@terms, 0) }
-
   // Nobody is told that a sum of zero gives pi.
   claim if @claimed.numerator.value() == 0 { result is not :confirmed(_) }
 
   match evaluate(@terms) {
     :multiple_of_pi(identity) => {
+      proof truth_is_settled(self, Quarters { count: identity.quarters.value() })
       claimed = @claimed.numerator.mul_int(4)
       is_right = identity.quarters.mul(@claimed.denominator).compare(claimed) == 0
       if is_right { :confirmed(identity) } else { :wrong_multiple(identity) }
     }
-    :zero => :adds_up_to_zero
-    :uncanceled => :uncanceled
+    :zero => {
+      proof truth_is_settled(self, Quarters { count: 0 })
+      :adds_up_to_zero
+    }
+    :uncanceled => {
+      proof off_the_eighths(self)
+      :uncanceled
+    }
   }
 }

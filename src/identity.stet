@@ -35,10 +35,16 @@ pub type Value =
 pub fn evaluate(terms: [Term]) -> Value {
   claim if result is :multiple_of_pi(identity) { identity.terms == terms }
   claim if result is :zero { adds_up_to(terms, 0) }
+  claim (result is :uncanceled) == not whole_product(terms).is_on_an_eighth()
 
   product = reduced_product(terms) else return :uncanceled
+  prove every eighth in 0..8 {
+    whole_product(terms).lies_at(eighth) == product.value().lies_at(eighth)
+  } by {
+    complex.multiples_lie_together(whole_product(terms), product.value(), eighth)
+  }
+
   eighth = product.eighth() else return :uncanceled
-  proof complex.multiples_lie_together(whole_product(terms), product.value(), eighth)
   quarters = count_quarters(terms)
   if split_turns(quarters).eighths != eighth { panic("the product and the bounds disagree") }
   if quarters.is_zero() { return :zero }

@@ -68,6 +68,12 @@ fn factor(options: Factor) -> u8 {
 }
 
 fn verify(text: Str) -> u8 {
+  // The exit code says whether the formula that was read is a true formula for pi.
+  claim before print(_, exit_code) {
+    last parse_formula(_) returned formula
+      and (exit_code == success) == (formula.is_true() and formula.claimed.numerator.value() != 0)
+  }
+
   formula = parse_formula(text) catch e {
     line = text.lines().get(e.line - 1) else ""
     io.print_error("machin: {e.message}\n  {line}\n  {"^".pad_start(e.column)}")
