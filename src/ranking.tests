@@ -23,3 +23,10 @@ test "there's no ceiling until the ranking is full" {
   expect after_offers(2, ["4[5] - [239]"]).ceiling() == F64.infinity()
   expect after_offers(2, ["[2] + [3]", "4[5] - [239]"]).ceiling().to_fixed(2) == "5.42"
 }
+
+test "a tie stays in the order of its offers, and a repeat is ignored" {
+  offers = ["2[2] + 2[3]", "[2] + [3]", "2[2] + 2[3]", "3[2] + 3[3]", "[2] + [3]"]
+  capacity = each(1..=4)
+  kept = after_offers(capacity, offers).best.map(ranked => "{ranked.identity.quarters}")
+  expect kept.join(" ") == ["2", "1", "3"].first_items(capacity).join(" ")
+}

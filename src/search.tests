@@ -96,7 +96,9 @@ fn expect_same_as_plain(numbers: [Smooth], primes: [SplitPrime], max_terms: Int,
   findings = search(numbers, primes, max_terms, top)
   expect findings.formulas.map(ranked => (ranked.identity.quarters.to_int(), ranked.identity.terms))
     == best.first_items(top).map(plain => (some(plain.quarters), plain.terms))
-  if best.is_empty() { expect findings.zero_count == all.size }
+
+  // Nothing is pruned until the list is full, so a combination that's reached twice shows here.
+  if best.size < top { expect findings.zero_count == all.size - best.size }
 }
 
 const test_primes = odd_primes_up_to(41)

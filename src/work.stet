@@ -2,9 +2,12 @@
 // atan(1/n) gives 2 log10(n) more digits, so that series costs in proportion to 1/log10(n).
 import ./terms { Term }
 
+// This rules out NaN, which has no place in any order.
+pub type Measure = F64 where it >= 0.0
+
 // A denominator that's repeated, or whose coefficient is zero, needs no series of its own. The
 // series for atan(1/1) gains digits ever more slowly, so its measure is infinite.
-pub fn measure(terms: [Term]) -> F64 {
+pub fn measure(terms: [Term]) -> Measure {
   needed =
     Set.of(terms.filter(term => not term.coefficient.is_zero()).map(term => term.denominator))
   needed.keys().sum(denominator => {
