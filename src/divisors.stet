@@ -1,4 +1,5 @@
 // Divisibility as mathematics, for stating claims. Nothing here is part of the program.
+import big
 
 // Two numbers x and y are gcd * u and gcd * v, where a * u + b * v is 1.
 pub spec data Bezout { gcd: Int, u: Int, v: Int, a: Int, b: Int }
@@ -17,4 +18,56 @@ pub spec fn bezout(x: Int, y: Int) -> Bezout {
   quotient = x.floor_div(y)
   Bezout { gcd, u, v, a, b } = bezout(y, x.floor_mod(y))
   Bezout { gcd, u: quotient * u + v, v: u, a: b, b: a - quotient * b }
+}
+
+pub spec fn is_prime_number(number: Int) -> Bool {
+  number > 1 and every divisor in 2..number { number % divisor != 0 }
+}
+
+pub proof fn divides_multiple(divisor: Int, factor: Int) {
+  require divisor > 0
+  claim divisor * factor % divisor == 0
+}
+
+// This is Euclid's lemma.
+pub proof fn prime_divides_a_factor(prime: Int, x: Int, y: Int) {
+  require is_prime_number(prime)
+  claim (x * y % prime == 0) == (x % prime == 0 or y % prime == 0)
+
+  if x % prime == 0 {
+    divides_multiple(prime, x / prime * y)
+    prove x * y == prime * (x / prime * y)
+  } else if y % prime == 0 {
+    divides_multiple(prime, y / prime * x)
+    prove x * y == prime * (y / prime * x)
+  } else if x * y % prime == 0 {
+    Bezout { gcd, u, v, a, b } = bezout(prime, x)
+    only_one_is_common(prime, x, gcd, u, v)
+    times = x * y / prime
+    prove x * y == prime * times
+    prove a * prime + b * x == 1
+    big.multiply_both_sides(y, a * prime + b * x, 1)
+    big.multiply_both_sides(b, x * y, prime * times)
+    prove y == prime * (a * y + b * times)
+    divides_multiple(prime, a * y + b * times)
+  }
+}
+
+proof fn only_one_is_common(prime: Int, x: Int, common: Int, u: Int, v: Int) {
+  require is_prime_number(prime) and x % prime != 0
+  require common >= 0 and prime == common * u and x == common * v
+  claim common == 1 and u == prime and v == x
+
+  prove 0 < common <= prime
+
+  divides_multiple(common, u)
+  divides_multiple(common, v)
+  prove prime % common == 0 and x % common == 0
+  prove common != prime
+  no_divisor(prime, common)
+}
+
+pub proof fn no_divisor(prime: Int, divisor: Int) {
+  require is_prime_number(prime)
+  claim if 2 <= divisor < prime { prime % divisor != 0 }
 }

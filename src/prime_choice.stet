@@ -1,4 +1,5 @@
 // The primes that the user chooses, with a list such as "5,13,29..61".
+import ./divisors { is_prime_number }
 import ./primes { Small, SplitPrime, is_prime, max_prime, split }
 
 // `odd` is in increasing order. 2 is always allowed, since the angle of 1+i is pi/4 itself.
@@ -8,13 +9,22 @@ pub data BadPrimes { message: Text }
 
 pub fn parse_primes(list: Str) -> PrimeChoice {
   var chosen = Set<Small>()
-  for item in list.split(',') { chosen.extend(primes_in(item.trim())) }
+  for item in list.split(',') {
+    invariant every prime in chosen { is_prime_number(prime) }
+
+    chosen.extend(primes_in(item.trim()))
+  }
+
   odd = chosen.keys().filter(prime => prime != 2).sorted()
   usable = odd.filter_map(prime => split(prime))
   PrimeChoice { odd: usable, has_unusable: usable.size < odd.size }
 }
 
 fn primes_in(item: Str) -> List<Small> {
+  claim if succeeds {
+    every prime in result { is_prime_number(prime) }
+  }
+
   (before, after) = item.cut_text("..")
   first = parse_small(before)
   last = parse_small(after else before)

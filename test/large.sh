@@ -22,3 +22,6 @@ code=0
   --terms $largest --top $largest > out || code=$?
 [ "$code" = 1 ]
 grep -q "There's no formula" out
+
+# Below a million there are 39,175 primes of the form 4k+1, and none may be lost. 2 makes one more.
+grep -qF 'Primes: 2, 5, 13, 17, ..., 999961, 39,176 in all' out
