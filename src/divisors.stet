@@ -71,3 +71,34 @@ pub proof fn no_divisor(prime: Int, divisor: Int) {
   require is_prime_number(prime)
   claim if 2 <= divisor < prime { prime % divisor != 0 }
 }
+
+// The least divisor of the number, from `least` up.
+spec fn next_divisor(number: Int, least: Int) -> Int {
+  require 2 <= least <= number
+  decreases number - least
+  claim least <= result <= number and number % result == 0
+  claim every smaller in least..result { number % smaller != 0 }
+
+  if number % least == 0 { least } else { next_divisor(number, least + 1) }
+}
+
+pub spec fn prime_factor(number: Int) -> Int {
+  require number > 1
+  claim is_prime_number(result) and result <= number and number % result == 0
+
+  least = next_divisor(number, 2)
+  prove every smaller in 2..least { least % smaller != 0 } by {
+    if least % smaller == 0 { divisors_chain(number, least, smaller) }
+  }
+
+  least
+}
+
+proof fn divisors_chain(number: Int, large: Int, small: Int) {
+  require large > 0 and small > 0 and number % large == 0 and large % small == 0
+  claim number % small == 0
+
+  prove number == small * (large / small * (number / large))
+
+  divides_multiple(small, large / small * (number / large))
+}

@@ -18,6 +18,22 @@ test "a norm that doesn't fit in 64 bits is factored" {
 
 expect smooth_numbers(Int.max_value() - 20, Int.max_value(), odd_primes_up_to(100), 7) == []
 
+// Divides each n+i by each complex prime.
+fn plain_smooth_numbers(first: Int, last: Int, primes: [SplitPrime]) -> List<Smooth> {
+  factors = primes.map(prime => prime.factor())
+  var numbers = List<Smooth>()
+  for n in first..=last {
+    found = factorize(Gaussian(n, 1), [Gaussian(1, 1)] + factors) else continue
+    powers = found.powers.filter_map(power => {
+      PrimePower { prime: try factors.find(power.factor), exponent: power.exponent }
+    })
+
+    numbers.push(Smooth { denominator: n, powers })
+  }
+
+  numbers
+}
+
 type Short = Int where 1 <= it <= 60
 
 test "matches dividing each n+i by each complex prime" (
@@ -26,20 +42,22 @@ test "matches dividing each n+i by each complex prime" (
   segment_size: Short,
   is_chosen: [Bool; 6],
 ) {
-  var chosen = List<SplitPrime>(), expected = List<Smooth>()
+  var chosen = List<SplitPrime>()
   for at, prime in odd_primes_up_to(41) {
     if is_chosen[at] { chosen.push(prime) }
   }
 
-  factors = chosen.map(prime => prime.factor())
-  for n in first..first + count {
-    found = factorize(Gaussian(n, 1), [Gaussian(1, 1)] + factors) else continue
-    powers = found.powers.filter_map(power => {
-      PrimePower { prime: try factors.find(power.factor), exponent: power.exponent }
-    })
+  last = first + count - 1
+  expect smooth_numbers(first, last, chosen, segment_size)
+    == plain_smooth_numbers(first, last, chosen)
+}
 
-    expected.push(Smooth { denominator: n, powers })
-  }
+test "matches dividing when each parallel part has several segments" {
+  (last, primes) = (3 * parallel_parts + each(0, 1), odd_primes_up_to(41))
+  expect smooth_numbers(1, last, primes, 2) == plain_smooth_numbers(1, last, primes)
+}
 
-  expect smooth_numbers(first, first + count - 1, chosen, segment_size) == expected
+test "matches dividing when the norm doesn't fit in 64 bits" {
+  (n, primes) = (69_971_515_635_443, odd_primes_up_to(200))
+  expect smooth_numbers(n - 1, n, primes) == plain_smooth_numbers(n - 1, n, primes)
 }
