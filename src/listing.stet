@@ -7,7 +7,7 @@ import ./gaussian { Gaussian }
 import ./prime_choice { PrimeChoice }
 import ./ranking { Count, Ranked }
 import ./search { Findings }
-import ./sieve { Denominator, Smooth, smooth_numbers }
+import ./sieve { Denominator, Smooth, are_all_that_factor, norms, smooth_numbers }
 import ./work
 
 // A range, and those of its numbers that factor over the chosen primes.
@@ -20,6 +20,8 @@ pub data Survey {
 
 pub fn Survey.of(first: Denominator, last: Denominator, take primes: PrimeChoice) -> Survey {
   require first <= last
+  claim result.first == first and result.last == last and result.primes == primes
+  claim are_all_that_factor(result.numbers, first, last + 1, norms(primes.odd))
 
   Survey { first, last, numbers: smooth_numbers(first, last, primes.odd), primes }
 }

@@ -5,10 +5,10 @@ import system
 import ./explain { explain }
 import ./listing { Survey }
 import ./parse { parse_formula }
-import ./prime_choice { parse_primes }
-import ./ranking { Count }
+import ./prime_choice { PrimeChoice, parse_primes }
+import ./ranking { Count, Ranked, is_ranked }
 import ./search { search }
-import ./sieve { Denominator }
+import ./sieve { Denominator, factors_over, norms }
 
 // Discovers and verifies exact formulas for pi from arctangents of unit fractions.
 type Command =
@@ -51,7 +51,21 @@ fn main() -> u8 {
   }
 }
 
+spec fn keeps_to(formulas: [Ranked], options: Discover, primes: PrimeChoice) -> Bool {
+  formulas.size <= options.top and is_ranked(formulas) and every ranked in formulas {
+    ranked.identity.terms.size <= options.terms and every term in ranked.identity.terms {
+      options.from <= term.denominator.value() <= options.to
+        and factors_over(term.denominator.value(), norms(primes.odd))
+    }
+  }
+}
+
 fn discover(options: Discover) -> u8 {
+  // What's listed keeps to the range, the primes and the counts that the options give.
+  claim before Survey.formula_table(_, findings, _) {
+    last parse_primes(_) returned primes and keeps_to(findings.formulas, options, primes)
+  }
+
   primes = parse_primes(options.primes) catch e { return refuse("--primes: {e.message}") }
   survey = Survey.of(options.from, options.to, primes)
   findings = search(survey.numbers, survey.primes.odd, options.terms, options.top) catch _ {

@@ -8,7 +8,7 @@
 import parallel
 import ./identity { evaluate }
 import ./primes { SplitPrime }
-import ./ranking { Count, Ranked, Ranking }
+import ./ranking { Count, Ranked, Ranking, is_ranked }
 import ./sieve { Smooth }
 import ./span { Span }
 import ./terms { Term }
@@ -24,18 +24,46 @@ const walks_at_once = 32
 // minimal combinations that add up to zero.
 pub data Findings { formulas: List<Ranked>, zero_count: Int }
 
+// There are at most `max_terms` terms, and each has one of these numbers as its denominator.
+pub spec fn draws_on(terms: [Term], numbers: [Smooth], max_terms: Int) -> Bool {
+  terms.size <= max_terms and every term in terms {
+    any number in numbers { number.denominator == term.denominator.value() }
+  }
+}
+
+// Each formula draws on the numbers, and gives a positive multiple of pi.
+pub spec fn all_draw_on(formulas: [Ranked], numbers: [Smooth], max_terms: Int) -> Bool {
+  every ranked in formulas {
+    draws_on(ranked.identity.terms, numbers, max_terms) and ranked.identity.quarters.value() > 0
+  }
+}
+
 // Takes the numbers as the sieve returned them for these primes.
 pub fn search(numbers: [Smooth], primes: [SplitPrime], max_terms: Count, top: Count) -> Findings {
+  claim if succeeds { result.formulas.size <= top and is_ranked(result.formulas) }
+  claim if succeeds { all_draw_on(result.formulas, numbers, max_terms) }
+
   pool = Pool(numbers, primes)
   var ranking = Ranking(top), zero_count = 0
 
   // Short formulas and small denominators are quick to search, and prune the rest. Any set of more
   // numbers than primes cancels, so a minimal one has at most one more.
   for size in 1..=min(max_terms, min(primes.size + 1, numbers.size)) {
+    invariant ranking.capacity == top and all_draw_on(ranking.best, pool.numbers, max_terms)
+
     for firsts in pool.positions.reversed().chunks(walks_at_once) {
+      invariant ranking.capacity == top and all_draw_on(ranking.best, pool.numbers, max_terms)
+
       ceiling = ranking.ceiling()
       for found in parallel.map(firsts, first => walk_from(pool, first, size, ceiling, top)) {
-        for ranked in found.formulas { ranking.offer(ranked.identity) }
+        invariant ranking.capacity == top and all_draw_on(ranking.best, pool.numbers, max_terms)
+
+        for ranked in found.formulas {
+          invariant ranking.capacity == top and all_draw_on(ranking.best, pool.numbers, max_terms)
+
+          ranking.offer(ranked.identity)
+        }
+
         zero_count += found.zero_count
       }
     }
@@ -55,6 +83,8 @@ type Pool {
 }
 
 fn Pool.new(increasing: [Smooth], primes: [SplitPrime]) -> Pool {
+  claim result.numbers == increasing.reversed()
+
   numbers = increasing.reversed()
   var holders = List.filled(primes.size, List<Size>()), masks = List.filled(numbers.size, u64(0))
   for at, number in numbers {
@@ -91,11 +121,14 @@ type Walk {
   // A number is taken if it's chosen, or if all its uses here have been tried.
   is_taken: List<Bool>,
 }
+  claim all_draw_on(@ranking.best, @pool.numbers, @size)
 
 // The chosen numbers' total work, and the logarithm of the product of their lone primes.
 data Totals { measure: F64, lone_log: F64 }
 
 fn walk_from(pool: Pool, first: Size, size: Int, ceiling: F64, top: Count) -> Findings {
+  claim if succeeds { all_draw_on(result.formulas, pool.numbers, size) }
+
   var walk = Walk {
     pool,
     first,
@@ -114,6 +147,8 @@ fn walk_from(pool: Pool, first: Size, size: Int, ceiling: F64, top: Count) -> Fi
 // Tries each candidate as the next number. One that has been tried stays taken for the rest of this
 // call, so that no combination is reached in two orders.
 fn Walk.try_each(edit self, candidates: [Size], totals: Totals) {
+  claim @size == old @size and @pool.numbers == old @pool.numbers
+
   pool = @pool
   left_after = @size - @chosen.size - 1
   if left_after == 0 { return @try_as_last(candidates, totals.measure) }
@@ -174,6 +209,8 @@ fn Walk.largest_lone_prime(self) -> Size? {
 }
 
 fn Walk.try_as_last(edit self, candidates: [Size], measure: F64) {
+  proved require @chosen.size + 1 == @size
+
   pool = @pool
   var present: u64 = 0, lone: u64 = 0
   for at in @chosen {
@@ -198,6 +235,8 @@ fn Walk.try_as_last(edit self, candidates: [Size], measure: F64) {
 
 // Returns the terms from the smallest denominator up.
 fn Walk.terms_with(self, last: Size, coefficients: [Int]) -> List<Term> {
+  claim draws_on(result, @pool.numbers, @chosen.size + 1)
+
   var terms = List<Term>()
   for place, at in @chosen + [last] {
     terms.push(Term(coefficients[place], @pool.numbers[at].denominator))
@@ -208,6 +247,8 @@ fn Walk.terms_with(self, last: Size, coefficients: [Int]) -> List<Term> {
 }
 
 fn Walk.offer(edit self, take terms: List<Term>) {
+  proved require draws_on(terms, @pool.numbers, @size)
+
   match evaluate(terms) {
     :multiple_of_pi(identity) if identity.quarters.negative => {
       for edit term in terms { term.coefficient = term.coefficient.neg() }
