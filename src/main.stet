@@ -67,13 +67,16 @@ fn discover(options: Discover) -> u8 {
   }
 
   primes = parse_primes(options.primes) catch e { return refuse("--primes: {e.message}") }
-  survey = Survey.of(options.from, options.to, primes)
-  findings = search(survey.numbers, survey.primes.odd, options.terms, options.top) catch _ {
+  print_formulas(Survey.of(options.from, options.to, primes), options.terms, options.top)
+}
+
+fn print_formulas(survey: Survey, max_terms: Count, top: Count) -> u8 {
+  findings = search(survey.numbers, survey.primes.odd, max_terms, top) catch _ {
     return refuse("a combination's coefficients outgrew 64 bits, so try fewer --terms")
   }
 
   exit_code = if findings.formulas.is_empty() { no_formula } else { success }
-  print(survey.formula_table(findings, options.terms), exit_code)
+  print(survey.formula_table(findings, max_terms), exit_code)
 }
 
 fn factor(options: Factor) -> u8 {

@@ -1,5 +1,6 @@
 // These tests run the real main on a simulated machine.
 import server/scenarios { CommandResult, run_command }
+import ./sieve { PrimePower, Smooth }
 
 fn with_tool(scene: fn()) { scenarios.run(main, autostart: false, scene) }
 
@@ -115,11 +116,12 @@ test "factor lists the numbers in the range that factor completely" with scenari
 }
 
 test "a bad range or list of primes is refused" with scenarios {
+  command = each("factor", "discover")
   with_tool(() => {
-    expect run_command("factor --primes 5,9")
+    expect run_command("{command} --primes 5,9")
       == CommandResult { exit_code: 2, stderr: "machin: --primes: 9 isn't a prime\n" }
-    expect run_command("factor --from 9 --to 8").stderr.contains("--from is above --to")
-    expect run_command("factor --from 0").exit_code == 2
+    expect run_command("{command} --from 9 --to 8").stderr.contains("--from is above --to")
+    expect run_command("{command} --from 0").exit_code == 2
   })
 }
 
@@ -167,5 +169,34 @@ test "every formula that's discovered is confirmed when it's pasted into verify"
       formula = "{before.cut_last(' ').1 else ""}pi{after else ""}"
       expect verdict_on(formula) == (0, "Confirmed: {formula} / ")
     }
+  })
+}
+
+// No real range overflows the solver in a search that's short enough to run, so this makes up three
+// numbers with huge powers. The numbers before them are real, and give formulas with two terms.
+fn discover_with_huge_powers() -> u8 {
+  primes = parse_primes("5,13") catch _ { panic("they're primes") }
+  var survey = Survey.of(2, 7, primes)
+  for at, (fives, thirteens) in [(1 << 40, 1), (1, 1 << 40), (1 << 40, -3)] {
+    powers: List<PrimePower> = [
+      PrimePower { prime: 0, exponent: fives },
+      PrimePower { prime: 1, exponent: thirteens },
+    ]
+    survey.numbers.push(Smooth { denominator: 1000 + at, powers })
+  }
+
+  [terms] = Env.args() else panic("the test gives one argument")
+  print_formulas(survey, terms.to_int() else panic("it's a number"), 10)
+}
+
+test "discover lists nothing if the solver overflows, since a cheaper formula might be missing"
+    with scenarios {
+  stderr = "machin: a combination's coefficients outgrew 64 bits, so try fewer --terms\n"
+  scenarios.run(discover_with_huge_powers, autostart: false, () => {
+    expect run_command("3") == CommandResult { exit_code: 2, stderr }
+
+    // The advice works.
+    fewer = run_command("2")
+    expect fewer.exit_code == 0 and fewer.stdout.contains("pi/4 = 2 atan(1/3) + atan(1/7)")
   })
 }

@@ -35,3 +35,9 @@ expect_exit 1 "$PROGRAM" verify "1$zeros pi/4 = 4$zeros[5] - 1$zeros[238]"
 
 expect_exit 2 "$PROGRAM" verify 'atan(1/0)'
 expect_text err 'expected a whole number above 0'
+
+# A formula whose answer was lost doesn't count as confirmed.
+if [ -w /dev/full ]; then
+  expect_exit 3 sh -c '"$PROGRAM" verify "4[5] - [239]" > /dev/full'
+  expect_text err 'the output is incomplete'
+fi
