@@ -22,3 +22,11 @@ test "the factors multiply back to the number" {
     expect product == Gaussian(n, 1)
   }
 }
+
+test "each unit is written as it's read" {
+  texts = [(2, 1), (-2, -1), (-1, 2), (1, -2)].filter_map(((real, imaginary)) => {
+    factorize(Gaussian(real, imaginary), [Gaussian(2, 1)])?.product_text()
+  })
+
+  expect texts.join(" ") == "(2+i) -(2+i) i(2+i) -i(2+i)"
+}

@@ -1,21 +1,51 @@
 // Says how far a wrong formula is from the truth.
 import big { Integer }
+import ./complex { Complex, is_positive_multiple }
 import ./formula { Formula, PiFraction }
 import ./gaussian { Gaussian }
 import ./identity { split_turns }
-import ./product { coefficient_bits, reduced_product }
+import ./product { coefficient_bits, reduced_product, whole_product }
+import ./series { is_near }
 import ./terms { Term }
 import ./turns { count_quarters, shortfall_bounds }
 
 // Stands for quarters * pi/4 plus the angle of `rest`, which is less than pi/4 either way.
 pub data ExactSum { quarters: Integer, rest: Gaussian }
 
+// The whole product, turned clockwise by this many eighths. 1-i has the angle -pi/4.
+pub spec fn turned_back(terms: [Term], eighths: Int) -> Complex {
+  if eighths <= 0 { return whole_product(terms) }
+  turned_back(terms, eighths - 1).times(Complex { x: 1, y: -1 })
+}
+
 // Returns none if the product is too large to work out.
 pub fn exact_sum(terms: [Term]) -> ExactSum? {
-  var rest = try reduced_product(terms)
+  // Turning the product back by the quarters leaves the angle of the rest.
+  claim if result is some(sum) {
+    is_near(terms, sum.quarters.value())
+      and is_positive_multiple(
+        turned_back(terms, sum.quarters.value().floor_mod(8)),
+        sum.rest.value(),
+      )
+  }
+
+  var turned = try reduced_product(terms)
   quarters = count_quarters(terms)
-  for _ in 0..split_turns(quarters).eighths { rest = rest.mul(Gaussian(1, -1)) }
-  ExactSum { quarters, rest: rest.reduced() }
+  eighths = split_turns(quarters).eighths
+  for done in 0..eighths {
+    invariant is_positive_multiple(turned_back(terms, done), turned.value())
+
+    proof complex.multiples_turn_together(turned_back(terms, done), turned.value(), Complex {
+      x: 1,
+      y: -1,
+    })
+
+    turned = turned.mul(Gaussian(1, -1))
+  }
+
+  rest = turned.reduced()
+  proof complex.multiples_chain(turned_back(terms, eighths), turned.value(), rest.value())
+  ExactSum { quarters, rest }
 }
 
 pub ExactSum is Shown {

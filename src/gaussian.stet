@@ -35,6 +35,7 @@ pub fn Gaussian.norm(self) -> Integer {
 // Returns none unless the divisor goes into both parts exactly.
 fn Gaussian.divided_by_integer(self, divisor: Integer) -> Gaussian? {
   claim if result is some(quotient) { @value() == quotient.value().scaled(divisor.value()) }
+  claim if divisor.value() == 0 { result is none }
 
   real = try @real.div_rem_floor(divisor)
   imaginary = try @imaginary.div_rem_floor(divisor)
@@ -44,7 +45,11 @@ fn Gaussian.divided_by_integer(self, divisor: Integer) -> Gaussian? {
 
 // Returns none unless the divisor goes into this number exactly.
 pub fn Gaussian.divided_by(self, divisor: Gaussian) -> Gaussian? {
-  @mul(divisor.conjugate()).divided_by_integer(divisor.norm())
+  claim if result is some(quotient) { quotient.value().times(divisor.value()) == @value() }
+
+  quotient = try @mul(divisor.conjugate()).divided_by_integer(divisor.norm())
+  proof complex.division_is_exact(@value(), divisor.value(), quotient.value())
+  quotient
 }
 
 // Returns a greatest common divisor, by Euclid's algorithm.

@@ -31,6 +31,26 @@ test "the ledger balances exactly when multiplication says that the primes cance
   expect Ledger.of(terms).unbalanced().is_empty() == (evaluate(terms) is not :uncanceled)
 }
 
+test "what the ledger leaves over is all that keeps the product off an axis or a diagonal" (
+  sum: SmallSum,
+) {
+  var product = Gaussian(1, 0)
+  for term in sum {
+    for _ in 0..term.coefficient.abs() {
+      product = product.mul(Gaussian(term.denominator, term.coefficient.sign()))
+    }
+  }
+
+  for account in Ledger.of(terms_of(sum)).unbalanced() {
+    expect product.eighth() is none
+    balance = account.balance().to_int() else panic("it's small")
+    opposite = if balance > 0 { account.factor.conjugate() } else { account.factor }
+    for _ in 0..balance.abs() { product = product.mul(opposite) }
+  }
+
+  expect product.eighth() is not none
+}
+
 type Denominator = Int where it > 0
 
 test "the factors' norms share no prime" (denominators: [Denominator; 4]) {
