@@ -123,3 +123,36 @@ test "matches trying every subset when primes share a bit in the masks" {
   primes = [test_primes[0]] + odd_primes_up_to(2000).last_items(63) + test_primes[1..3]
   expect_same_as_plain(smooth_numbers(2, 21, primes), primes, 4, 9999)
 }
+
+// Returns the numbers n+i for these n, and just the primes that they have.
+fn pool_of(denominators: [Int]) -> (List<Smooth>, List<SplitPrime>) {
+  primes =
+    odd_primes_up_to(1000).filter(prime => denominators.any(n => (n * n + 1) % prime.norm == 0))
+  (denominators.flat_map(n => smooth_numbers(n, n, primes)), primes)
+}
+
+// In a wide range the largest norm dwarfs the others, and so nothing is pruned for its lone primes.
+test "matches trying every subset when the lone primes nearly fill the largest norms" {
+  (numbers, primes) = pool_of(
+    each(
+      [2, 3, 4, 5, 6, 7, 8, 9, 11, 12, 13, 17, 18],
+      [12, 13, 17, 18, 21, 23, 27, 30, 31, 32, 38, 41, 43, 46, 47],
+    )
+  )
+  expect_same_as_plain(numbers, primes, 6, 9999)
+}
+
+test "a shorter list is the start of the whole one, however close the measures are" {
+  primes = odd_primes_up_to(37)
+  whole = discovered(2, 2000, primes, 4, 9999)
+  for top in 1..=400 by 19 { expect discovered(2, 2000, primes, 4, top) == whole[..top] }
+}
+
+test "of two formulas with the same measure, the one with fewer terms is first" {
+  // 1/log 4 is exactly 1/log 8 + 1/log 64.
+  (numbers, primes) = pool_of([4, 8, 31, 38, 64, 177, 16693])
+  formulas = search(numbers, primes, 6, 99).formulas
+  tied = formulas.filter(ranked => ranked.measure.to_fixed(4) == "3.6462")
+  expect tied.map(ranked => ranked.identity.terms.size) == [5, 6]
+  expect tied[0].measure == tied[1].measure
+}

@@ -29,6 +29,16 @@ test "coefficients that outgrow 64 bits are reported" {
   expect span_of([[large, 1], [1, large]]) fails TooLarge {}
 }
 
+test "coefficients far above a billion are worked out, until a product overflows" {
+  (large, sign) = (1 << 20, each(1, -1))
+  rows: List<List<Int>> = [[large, 1], [1, large]]
+  expect relation_of(rows, [sign, 0]) == [sign * large, -sign, 1 - large * large]
+  expect relation_of(rows, [sign * (1 << 50), 0]) fails TooLarge {}
+}
+
+expect narrow(Int.max_value()) == Int.max_value() and narrow(-Int.max_value()) == -Int.max_value()
+expect narrow(Int.min_value()) fails TooLarge {}
+
 type Exponent = Int where -4 <= it <= 4
 
 test "a relation cancels every prime, and one is found whenever there's one" (

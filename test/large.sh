@@ -25,3 +25,12 @@ grep -q "There's no formula" out
 
 # Below a million there are 39,175 primes of the form 4k+1, and none may be lost. 2 makes one more.
 grep -qF 'Primes: 2, 5, 13, 17, ..., 999961, 39,176 in all' out
+
+# A search that prunes by work lists the same formulas as one that never fills its list.
+search='discover --to 100000 --primes 2..100 --terms 4'
+"$PROGRAM" $search --top 999999 | grep -o '[0-9]*pi[/ ].*atan.*' > whole
+for top in $(seq 1 30) 100 1000; do
+  "$PROGRAM" $search --top $top | grep -o '[0-9]*pi[/ ].*atan.*' > out
+  [ "$(wc -l < out)" -eq $top ]
+  head -n $top whole | cmp - out
+done
