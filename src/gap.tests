@@ -23,6 +23,18 @@ expect short_by("4[5]") == "-4.184e-3"
 expect short_by("pi/3 = 4[5] - [239]") == "2.618e-1"
 expect short_by("4[5] - [239] - [1{"0".repeat(400)}]") == "1.000e-400"
 
+expect short_by("-5pi/3 = 4[5] - [239]") == "-6.021e0"
+
+test "an error has four right digits, however many bits it takes to see it" {
+  for zeros in 3..=60 {
+    expect short_by("4[5] - [239] - [7{"0".repeat(zeros)}]") == "1.429e-{zeros + 1}"
+
+    // These two errors are just either side of 1.0005, where the fourth digit changes.
+    expect short_by("4[5] - [239] - [999500{"0".repeat(zeros)}]") == "1.001e-{zeros + 6}"
+    expect short_by("4[5] - [239] + [999501{"0".repeat(zeros)}]") == "-1.000e-{zeros + 6}"
+  }
+}
+
 expect estimate_of(1, 9) == "1.111e-1"
 expect estimate_of(99_994, 1) == "9.999e4"
 expect estimate_of(99_995, 1) == "1.000e5"

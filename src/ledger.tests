@@ -10,6 +10,14 @@ expect left_over(sum_of([(3, 5), (-1, 239)])) == "3+2i: 1"
 expect left_over(sum_of([(4, 5), (-1, 238)])) == "2+i: 1, 3+2i: -4, 95+48i: -1"
 expect left_over(sum_of([(4_000_000_000_000, 5), (-1, 239)])) == "3+2i: -3999999999996"
 
+test "every prime up to 30,000 is split off" {
+  // 29,989 is the last prime below 30,000 that splits.
+  prime = trial_primes[trial_primes.size - 1]
+  expect prime.norm == 29_989
+  ledger = Ledger.of([Term(1, prime.root() + prime.norm * 1_000_000_000)])
+  expect ledger.accounts.any(account => account.factor == prime.factor())
+}
+
 test "large factors cancel without being split into primes" {
   // atan(1/n) = atan(1/(n+1)) + atan(1/(n^2+n+1))
   n = Integer.from_int(10).pow(80).add_int(each(0..4))

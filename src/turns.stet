@@ -173,6 +173,19 @@ pub fn shortfall_bounds(
   denominator: Integer,
   bits: Size,
 ) -> Bounds {
-  claimed = quarter_pi_bounds(bits).times(numerator.mul_int(4))
-  claimed.add(sum_bounds(terms, bits).times(denominator.neg()))
+  spec quarters = 4 * numerator.value()
+  spec factor = -denominator.value()
+  claim every length: Length {
+    if length.count >= bits {
+      result.at(bits).contains(
+        quarter_pi_series(length.count)
+          .times(quarters)
+          .plus(sum_series(terms, length.count).times(factor))
+      )
+    }
+  }
+
+  (quarter_pi, sum) = (quarter_pi_bounds(bits), sum_bounds(terms, bits))
+  proof sides_subtract(terms, quarter_pi.at(bits), quarters, sum.at(bits), factor)
+  quarter_pi.times(numerator.mul_int(4)).add(sum.times(denominator.neg()))
 }

@@ -165,3 +165,37 @@ proof fn settled_is_near(
   gap = x.plus(y.times(-count)).top
   prove -(y.top * x.bottom) * unit < gap * unit < y.top * x.bottom * unit
 }
+
+proof fn sides_subtract(
+  terms: [Term],
+  quarter_pi: Interval,
+  quarters: Int,
+  sum: Interval,
+  factor: Int,
+) {
+  require quarter_pi.unit == sum.unit
+  claim every length: Length {
+    if quarter_pi.contains(quarter_pi_series(length.count))
+        and sum.contains(sum_series(terms, length.count)) {
+      quarter_pi.times(quarters)
+        .plus(sum.times(factor))
+        .contains(
+          quarter_pi_series(length.count)
+            .times(quarters)
+            .plus(sum_series(terms, length.count).times(factor))
+        )
+    }
+  } by {
+    (left, right) = (quarter_pi_series(length.count), sum_series(terms, length.count))
+    if quarter_pi.contains(left) and sum.contains(right) {
+      intervals_scale(quarter_pi, left, quarters)
+      intervals_scale(sum, right, factor)
+      intervals_add(
+        quarter_pi.times(quarters),
+        left.times(quarters),
+        sum.times(factor),
+        right.times(factor),
+      )
+    }
+  }
+}

@@ -1,0 +1,32 @@
+import ./parse { parse_formula }
+
+// Returns the lines of one section of the answer to this formula.
+fn section_of(title: Str, text: Str) -> Text {
+  formula = parse_formula(text)
+  (_, after) = explain(formula, formula.judge()).cut_text("\n{title}\n")
+  (after else "").cut_text("\n\n").0.lines().map(line => line.trim()).join(" / ")
+}
+
+test "the product's angle and the full turns add up to the sum, whatever the verdict" {
+  (formula, angle, turns, sum) = each(
+    ("13pi/4 = 13[2] + 13[3]", "5pi/4", "1 full turn", "13pi/4"),
+    ("-pi/4 = -[2] - [3]", "7pi/4", "-1 full turn", "-pi/4"),
+    ("pi/4 = 18[2] + 18[3]", "pi/2", "2 full turns", "9pi/2"),
+    ("pi/4 = -16[2] - 16[3]", "0", "-2 full turns", "-4pi"),
+    ("pi/4 = [2] - [3] - [7]", "0", "0 full turns", "0"),
+  )
+  expect section_of("Product", formula).ends_with(", at the angle {angle}.")
+  expect section_of("Turns", formula)
+    == "Rational bounds add {turns} to that, so the sum is exactly {sum}."
+}
+
+expect section_of("Error", "4[5]")
+  == "The sum is too large by about 4.184e-3. / It's exactly pi/4 + atan(1/239)."
+
+test "a product that's too large to work out still gets its error to four digits" {
+  formula = "4000000[5] - [239]"
+  expect section_of("Product", formula) == "(5+i)^4000000 (239-i) is too large to work out."
+  expect section_of("Error", formula) == "The sum is too large by about 7.896e5."
+}
+
+expect section_of("Work", "[1]") == "The series for atan(1/1) is too slow to use."
