@@ -93,6 +93,8 @@ test "a formula that can't be read is pointed at" with scenarios {
   stderr = "machin: expected a unit fraction, 1/n\n  4 atan(2/5)\n         ^\n"
   with_tool(() => {
     expect run_command("verify '4 atan(2/5)'") == CommandResult { exit_code: 2, stderr }
+    expect run_command("verify '4[5]\n- [x]'").stderr
+      == "machin: expected a whole number above 0\n  - [x]\n     ^\n"
     expect run_command("verify").exit_code == 2
   })
 }
@@ -160,11 +162,41 @@ test "discover says so when all that cancels adds up to zero" with scenarios {
   })
 }
 
-test "every formula that's discovered is confirmed when it's pasted into verify" with scenarios {
+test "discover mentions no zero sums if there are none" with scenarios {
   with_tool(() => {
-    rows = run_command("discover --from 1 --to 60 --primes 5,13 --top 99").stdout
+    expect run_command("discover --to 100 --terms 1").stdout.ends_with(
+      "\n\nThere's no formula for pi with at most 1 term.\nTry a wider range, more primes or more terms.\n"
+    )
+  })
+}
+
+test "discover lists ten formulas of up to four terms, unless it's told otherwise" with scenarios {
+  with_tool(() => {
+    expect run_command("discover --to 300 --primes 5,13,17,29")
+      == run_command("discover --from 2 --to 300 --primes 5,13,17,29 --terms 4 --top 10")
+  })
+}
+
+test "atan(1/1) is listed last, since its work is endless" with scenarios {
+  with_tool(() => {
+    rows =
+      run_command("discover --from 1 --to 3").stdout.lines().filter(row => row.contains("atan"))
+    expect rows == [
+      "   1    5.4178    2,709  pi/4 = atan(1/2) + atan(1/3)",
+      "   2  Infinity  endless  pi/4 = atan(1/1)",
+    ]
+  })
+}
+
+test "every formula that's discovered is confirmed when it's pasted into verify" with scenarios {
+  (options, count) = each(
+    ("--from 1 --to 60 --primes 5,13", 23),
+    ("--from 20 --to 100 --primes 5..61 --terms 6", 50),
+  )
+  with_tool(() => {
+    rows = run_command("discover {options} --top 50").stdout
     formulas = rows.lines().filter(row => row.contains("atan")).map(row => row.cut_text("pi"))
-    expect formulas.size > 20
+    expect formulas.size == count
     for (before, after) in formulas {
       formula = "{before.cut_last(' ').1 else ""}pi{after else ""}"
       expect verdict_on(formula) == (0, "Confirmed: {formula} / ")

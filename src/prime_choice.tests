@@ -5,6 +5,7 @@ fn reread(list: Str) -> Text {
 
 expect reread("2") == "2"
 expect reread("61, 13,5,13") == "2, 5, 13, 61"
+expect reread("13..17") == "2, 13, 17"
 expect reread("1..13,61") == "2, 5, 13, 61 (no prime 4k+3 divides any n^2+1)"
 expect reread("2..1000") == "2, 5, 13, 17, ..., 997, 81 in all (no prime 4k+3 divides any n^2+1)"
 
