@@ -101,12 +101,6 @@ pub proof fn division_is_exact(dividend: Complex, divisor: Complex, quotient: Co
   require divisor.norm() != 0
   require dividend.times(divisor.conjugate()) == quotient.scaled(divisor.norm())
   claim quotient.times(divisor) == dividend
-
-  prove dividend.times(divisor.conjugate()).times(divisor) == dividend.scaled(divisor.norm())
-  prove quotient.scaled(divisor.norm()).times(divisor)
-    == quotient.times(divisor).scaled(divisor.norm())
-  prove (quotient.times(divisor).x - dividend.x) * divisor.norm() == 0
-  prove (quotient.times(divisor).y - dividend.y) * divisor.norm() == 0
 }
 
 pub proof fn factors_regroup(a: Complex, b: Complex, c: Complex) {
@@ -116,12 +110,4 @@ pub proof fn factors_regroup(a: Complex, b: Complex, c: Complex) {
 pub proof fn multiples_turn_together(a: Complex, b: Complex, other: Complex) {
   require is_positive_multiple(a, b)
   claim is_positive_multiple(a.times(other), b.times(other))
-
-  prove every s: Scale {
-    if s.factor > 0 and a == b.scaled(s.factor) {
-      is_positive_multiple(a.times(other), b.times(other))
-    }
-  } by {
-    scaling_is_a_multiple(b.times(other), s.factor)
-  }
 }

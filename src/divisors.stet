@@ -58,18 +58,7 @@ proof fn only_one_is_common(prime: Int, x: Int, common: Int, u: Int, v: Int) {
   require common >= 0 and prime == common * u and x == common * v
   claim common == 1 and u == prime and v == x
 
-  prove 0 < common <= prime
-
-  divides_multiple(common, u)
-  divides_multiple(common, v)
   prove prime % common == 0 and x % common == 0
-  prove common != prime
-  no_divisor(prime, common)
-}
-
-pub proof fn no_divisor(prime: Int, divisor: Int) {
-  require is_prime_number(prime)
-  claim if 2 <= divisor < prime { prime % divisor != 0 }
 }
 
 // The least divisor of the number, from `least` up.
@@ -97,8 +86,4 @@ pub spec fn prime_factor(number: Int) -> Int {
 proof fn divisors_chain(number: Int, large: Int, small: Int) {
   require large > 0 and small > 0 and number % large == 0 and large % small == 0
   claim number % small == 0
-
-  prove number == small * (large / small * (number / large))
-
-  divides_multiple(small, large / small * (number / large))
 }

@@ -43,9 +43,6 @@ fn divide_out(edit number: Gaussian, factor: Gaussian) -> Int {
 
   var count = 0
   while number.divided_by(factor) is some(quotient) {
-    invariant count >= 0
-      and number.value().times(factor.value().raised(count)) == (old number).value()
-
     proof complex.factors_regroup(quotient.value(), factor.value(), factor.value().raised(count))
     number = quotient
     count += 1

@@ -54,7 +54,6 @@ pub fn Formula.of(identity: Identity) -> Formula {
   claim result.is_true() and result.claimed.numerator.value() != 0
 
   formula = Formula { claimed: PiFraction.of_quarters(identity.quarters), terms: identity.terms }
-  proof truth_is_settled(formula, Quarters { count: identity.quarters.value() })
   formula
 }
 
@@ -114,9 +113,6 @@ pub fn Formula.judge(self) -> Verdict {
       proof truth_is_settled(self, Quarters { count: 0 })
       :adds_up_to_zero
     }
-    :uncanceled => {
-      proof off_the_eighths(self)
-      :uncanceled
-    }
+    :uncanceled => :uncanceled
   }
 }

@@ -33,6 +33,7 @@ pub fn exact_sum(terms: [Term]) -> ExactSum? {
   quarters = count_quarters(terms)
   eighths = split_turns(quarters).eighths
   for done in 0..eighths {
+    // The reduced product turns along with the whole one.
     invariant is_positive_multiple(turned_back(terms, done), turned.value())
 
     proof complex.multiples_turn_together(turned_back(terms, done), turned.value(), Complex {

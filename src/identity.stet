@@ -24,6 +24,8 @@ pub proof fn only_one_multiple(terms: [Term], a: Int, b: Int) {
   claim a == b
 
   series.near_multiples_are_neighbors(terms, a, b)
+
+  // They differ by whole turns, and yet by less than two eighths.
   prove a.floor_mod(8) == b.floor_mod(8)
 }
 
@@ -38,6 +40,8 @@ pub fn evaluate(terms: [Term]) -> Value {
   claim (result is :uncanceled) == not whole_product(terms).is_on_an_eighth()
 
   product = reduced_product(terms) else return :uncanceled
+
+  // Dividing out real factors moves the product neither onto an eighth nor off one.
   prove every eighth in 0..8 {
     whole_product(terms).lies_at(eighth) == product.value().lies_at(eighth)
   } by {

@@ -1,5 +1,5 @@
 // Ordinary primes, and the complex primes that they split into.
-import ./divisors { divides_multiple, is_prime_number, prime_divides_a_factor }
+import ./divisors { is_prime_number, prime_divides_a_factor }
 import ./gaussian { Gaussian }
 
 part proofs/primes

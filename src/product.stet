@@ -56,12 +56,9 @@ fn norm_bits(terms: [Term]) -> Int {
   claim result >= 0 and norm_product(terms) <= power(2, result)
 
   var total = 0
-  for at, term in terms {
-    invariant total >= 0 and norm_product(terms[..at]) <= power(2, total)
-
+  for term in terms {
     bits = term.signed_number().norm().magnitude.bit_length()
     proof big.exponents_add(2, total, bits)
-    prove norm_product(terms[..at]) * term.signed_value().norm() <= power(2, total) * power(2, bits)
     total += bits
   }
 

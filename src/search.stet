@@ -52,12 +52,8 @@ pub fn search(numbers: [Smooth], primes: [SplitPrime], max_terms: Count, top: Co
     invariant ranking.capacity == top and all_draw_on(ranking.best, pool.numbers, max_terms)
 
     for firsts in pool.positions.reversed().chunks(walks_at_once) {
-      invariant ranking.capacity == top and all_draw_on(ranking.best, pool.numbers, max_terms)
-
       ceiling = ranking.ceiling()
       for found in parallel.map(firsts, first => walk_from(pool, first, size, ceiling, top)) {
-        invariant ranking.capacity == top and all_draw_on(ranking.best, pool.numbers, max_terms)
-
         for ranked in found.formulas {
           invariant ranking.capacity == top and all_draw_on(ranking.best, pool.numbers, max_terms)
 

@@ -37,6 +37,7 @@ pub proof fn intervals_add(a: Interval, x: Fraction, b: Interval, y: Fraction) {
   require a.contains(x) and b.contains(y) and a.unit == b.unit
   claim a.plus(b).contains(x.plus(y))
 
+  // Both bounds are put over the common denominator.
   prove a.low * x.bottom * y.bottom <= x.top * a.unit * y.bottom <= a.high * x.bottom * y.bottom
   prove b.low * y.bottom * x.bottom <= y.top * b.unit * x.bottom <= b.high * y.bottom * x.bottom
 }
@@ -46,6 +47,8 @@ pub proof fn intervals_scale(a: Interval, x: Fraction, factor: Int) {
   claim a.times(factor).contains(x.times(factor))
 
   (low, scaled, high) = (a.low * x.bottom, x.top * a.unit, a.high * x.bottom)
+
+  // A negative factor swaps the ends.
   prove if factor >= 0 { low * factor <= scaled * factor <= high * factor }
   prove if factor < 0 { high * factor <= scaled * factor <= low * factor }
 }

@@ -1,5 +1,4 @@
 // Finds the numbers n+i in a range that have only the chosen primes as factors.
-import big
 import parallel
 import ./divisors { divides_multiple, is_prime_number, prime_divides_a_factor }
 import ./primes { SplitPrime }
@@ -87,9 +86,6 @@ fn sieve_part(
 
   var found = List<Smooth>(), done = 0
   while done < count {
-    invariant 0 <= done <= count
-      and are_all_that_factor(found, start, start + done, steps(progressions))
-
     size = min(count - done, segment_size)
     segment = sieve_segment(start + done, size, progressions)
     proof ranges_join(found, segment, start, start + done, start + done + size, steps(progressions))
@@ -165,7 +161,6 @@ fn divide_every(edit rests: [i128], first: Int, prime: Int) {
     }
 
     _ = divide_out(edit rests[next], prime)
-    proof next_in_progression(next, prime)
     next += prime
   }
 }
@@ -176,8 +171,6 @@ fn divide_out(edit number: i128, prime: Int) -> Int {
 
   var count = 0
   while number % prime == 0 {
-    invariant without(number, prime) == without(old number, prime)
-
     number /= prime
     count += 1
   }

@@ -3,8 +3,8 @@
 import big { Integer, power }
 import ./product { coefficient_bits }
 import ./series {
-  Fraction, Interval, Length, quarter_pi_series, series, series_term, sum_series, is_near,
-  is_near_at, near_from, angle_series, intervals_add, intervals_scale,
+  Fraction, Interval, Length, angle_series, intervals_add, intervals_scale, is_near, is_near_at,
+  near_from, quarter_pi_series, series, series_term, sum_series,
 }
 import ./terms { Term }
 
@@ -57,6 +57,8 @@ fn series_bounds(n: Integer, bits: Size) -> Bounds {
   var scaled = floor_div(Integer.from_int(1).shl(bits), n), sum = Integer.from_int(0), count = 0
   while not scaled.is_zero() {
     invariant 0 <= count <= bits and scaled.value() == unit / power(n.value(), 2 * count + 1)
+
+    // Each term so far has lost less than one unit to rounding.
     invariant around(sum.value(), count, unit).contains(series(n.value(), count))
 
     proof one_more_term(n.value(), count, sum.value(), unit)

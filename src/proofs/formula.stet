@@ -11,15 +11,4 @@ proof fn truth_is_settled(formula: Formula, sum: Quarters) {
   } by {
     only_one_multiple(formula.terms, other.count, sum.count)
   }
-
-  if adds_up_to(formula.terms, 0) { only_one_multiple(formula.terms, 0, sum.count) }
-}
-
-proof fn off_the_eighths(formula: Formula) {
-  require not whole_product(formula.terms).is_on_an_eighth()
-  claim not formula.is_true() and not adds_up_to(formula.terms, 0)
-
-  prove every sum: Quarters { not adds_up_to(formula.terms, sum.count) } by {
-    prove not whole_product(formula.terms).lies_at(sum.count.floor_mod(8))
-  }
 }

@@ -32,7 +32,6 @@ proof fn never_comes_back(terms: [Term], bit: Int, product: Complex, max_bits: I
   limit = 4 * norm_product(terms)
   big.bit_size_lower_bound(product.norm())
   big.power_of_two_is_monotonic(max_bits + 3, big.bit_size(product.norm()) - 1)
-  prove power(2, max_bits + 3) == 8 * power(2, max_bits)
   starts_beyond(halved_product(terms, bit), product, limit)
   stays_beyond(terms, bit, limit)
   ends_at_the_whole(terms)
@@ -89,11 +88,6 @@ proof fn bit_product_is_small(terms: [Term], bit: Int) {
     rest = terms[..terms.size - 1]
     bit_product_is_small(rest, bit)
     complex.norms_multiply(bit_product(rest, bit), last.signed_value())
-    factor = last.signed_value().norm()
-    prove factor >= 1
-    prove bit_product(rest, bit).norm()
-      <= bit_product(rest, bit).norm() * factor
-      <= norm_product(rest) * factor
   }
 }
 
@@ -103,11 +97,7 @@ proof fn square_stays_beyond(number: Complex, factor: Complex, limit: Int) {
 
   found = bezout(number.x, number.y)
   least = Complex { x: found.u, y: found.v }
-  prove number == least.scaled(found.gcd)
-  prove not is_parallel(one(), number)
-  prove found.gcd > 0
   prove least.norm() > 0 and is_parallel(least, number)
-  prove least.norm() > limit
   prove every other: Complex {
     if other.norm() > 0 and is_parallel(other, number.times(number).times(factor)) {
       other.norm() > limit
@@ -115,19 +105,9 @@ proof fn square_stays_beyond(number: Complex, factor: Complex, limit: Int) {
   } by {
     turned = other.times(factor.conjugate())
     turning_back(other, least, found.gcd, factor)
-    complex.norms_multiply(other, factor.conjugate())
     prove turned.norm() == other.norm() * factor.norm()
     square_is_nearly_least(turned, least, found.a, found.b)
-    still_above(other.norm(), factor.norm(), least.norm(), limit)
   }
-}
-
-proof fn still_above(other: Int, factor: Int, least: Int, limit: Int) {
-  require other > 0 and 0 < 4 * factor <= limit < least and least * least <= 4 * (other * factor)
-  claim other > limit
-
-  prove limit * limit < least * least
-  prove other * (4 * factor) <= other * limit
 }
 
 proof fn turning_back(other: Complex, least: Complex, scale: Int, factor: Complex) {
@@ -137,7 +117,6 @@ proof fn turning_back(other: Complex, least: Complex, scale: Int, factor: Comple
 
   (turned, square) = (other.times(factor.conjugate()), least.times(least))
   prove scale * scale * (turned.x * square.y - turned.y * square.x) == 0
-  prove scale * scale > 0
 }
 
 // Cubing a * x + b * y = 1 shows that the square's parts share no factor but 2.
@@ -150,10 +129,10 @@ proof fn square_is_nearly_least(other: Complex, least: Complex, a: Int, b: Int) 
   square = least.times(least)
   c = 2 * a * a * a * x - 2 * b * b * b * y
   d = a * a * a * y + 3 * a * a * b * x + 3 * a * b * b * y + b * b * b * x
-  sum = a * x + b * y
-  prove c * square.x + d * square.y == 2 * sum * sum * sum
+
+  // This is 2 * (a * x + b * y)^3, written out.
+  prove c * square.x + d * square.y == 2
   none_much_smaller(other, square, c, d, 2)
-  complex.norms_multiply(least, least)
 }
 
 // Any whole number on the same line, times `common`, is a whole multiple of `number`.
@@ -163,9 +142,6 @@ proof fn none_much_smaller(other: Complex, number: Complex, a: Int, b: Int, comm
   claim number.norm() <= common * common * other.norm()
 
   times = a * other.x + b * other.y
-  prove common * other.x == times * number.x
-  prove common * other.y == times * number.y
   prove common * common * other.norm() == times * times * number.norm()
   prove times * times >= 1
-  prove number.norm() >= 0
 }

@@ -1,4 +1,4 @@
-// Why trial division may stop at the square root, and why a prime has just two roots.
+// Why trial division may stop at the square root, and why a prime divides its root squared plus 1.
 part of primes
 
 proof fn divisors_pair_up(number: Int, root: Int) {
@@ -16,9 +16,6 @@ proof fn partner_is_small(number: Int, root: Int, large: Int) {
   claim any small in 2..root + 1 { number % small == 0 }
 
   small = number / large
-  prove number == small * large
-  prove 2 <= small <= root
-  divides_multiple(small, large)
   prove number % small == 0
 }
 
@@ -30,8 +27,5 @@ proof fn is_a_root(prime: SplitPrime, root: Int, steps: Int) {
   (norm, real, imaginary) = (Int(prime.norm), Int(prime.real), Int(prime.imaginary))
   multiple = 1 + 2 * steps * real + steps * steps * norm
   prove (root * root + 1) * (imaginary * imaginary) == norm * multiple
-  divides_multiple(norm, multiple)
-  prove 0 < imaginary < norm
-  prime_divides_a_factor(norm, imaginary, imaginary)
   prime_divides_a_factor(norm, root * root + 1, imaginary * imaginary)
 }

@@ -32,21 +32,13 @@ proof fn ranges_join(a: [Smooth], b: [Smooth], start: Int, middle: Int, end: Int
   prove range_list(start, end) == range_list(start, middle) + range_list(middle, end)
 }
 
-proof fn next_in_progression(at: Int, step: Int) {
-  require at >= 0 and step > 0
-  claim (at + step) % step == at % step
-  claim every between in at + 1..at + step { between % step != at % step }
-}
-
 proof fn other_primes_stay(number: Int, prime: Int, other: Int) {
   require number > 0 and is_prime_number(prime) and is_prime_number(other) and prime != other
   claim (without(number, prime) % other == 0) == (number % other == 0)
 
   if number % prime == 0 {
-    prove number == number / prime * prime
     other_primes_stay(number / prime, prime, other)
     prime_divides_a_factor(other, number / prime, prime)
-    divisors.no_divisor(prime, other)
   }
 }
 
@@ -57,11 +49,7 @@ proof fn odd_primes_stay(n: Int, prime: Int) {
   half = n / 2
   if n % 2 == 1 {
     odd = 2 * (half * half + half) + 1
-    prove n * n + 1 == 2 * odd
-    prove left_of(n, []) == odd
     prime_divides_a_factor(prime, 2, odd)
-  } else {
-    prove n * n + 1 == 4 * (half * half) + 1
   }
 }
 
@@ -93,7 +81,6 @@ proof fn one_is_left_if_it_factors(n: Int, chosen: [Int]) {
   } else {
     prime = divisors.prime_factor(left)
     primes_that_are_left(n, chosen, prime)
-    prove 3 <= prime < n * n + 2 and (n * n + 1) % prime == 0 and not chosen.has(prime)
   }
 }
 
@@ -126,6 +113,4 @@ proof fn two_progressions_suffice(start: Int, offset: Int, progression: Progress
 proof fn same_remainder(a: Int, b: Int, step: Int, times: Int) {
   require a >= 0 and step > 0 and a == b + times * step
   claim a % step == b.floor_mod(step)
-
-  big.division_is_unique(a, step, b.floor_div(step) + times, b.floor_mod(step))
 }

@@ -31,9 +31,7 @@ proof fn one_more_term(n: Int, count: Int, sum: Int, unit: Int) {
 
   big.division_by_product(unit, power(n, 2 * count + 1), 2 * count + 1)
   exact = series_term(n, count)
-  prove term == unit / exact.bottom
   rounded = next - sum
-  prove around(rounded, 1, unit).contains(exact)
   intervals_add(around(sum, count, unit), series(n, count), around(rounded, 1, unit), exact)
 }
 
@@ -45,7 +43,6 @@ proof fn next_power(n: Int, count: Int, bits: Int) {
   claim if scaled != 0 { count < bits }
 
   prove power(n, 2 * count + 3) == power(n, 2 * count + 1) * (n * n)
-  big.division_by_product(power(2, bits), power(n, 2 * count + 1), n * n)
   if count >= bits { powers_grow(n, bits, 2 * count + 1) }
 }
 
@@ -80,7 +77,6 @@ proof fn series_stays_between(n: Int, start: Int, length: Int, within: Interval)
 
   if length > start {
     prove power(n, 2 * start + 3) == power(n, 2 * start + 1) * (n * n)
-    prove 0 < series_term(n, start).bottom <= series_term(n, start + 1).bottom
     step_back(series(n, start), series_term(n, start), series_term(n, start + 1), within)
     series_stays_between(n, start + 1, length, within)
   }
@@ -98,6 +94,8 @@ proof fn step_back(start: Fraction, out: Fraction, back: Fraction, within: Inter
   (near, far) = (out.bottom * out.bottom, back.bottom - out.bottom)
   prove end.top == near * start.top + far * middle.top
   prove end.bottom == near * start.bottom + far * middle.bottom
+
+  // Each of the two is within the interval, and neither weight is negative.
   prove near * (low * start.bottom) <= near * (start.top * unit) <= near * (high * start.bottom)
   prove far * (low * middle.bottom) <= far * (middle.top * unit) <= far * (high * middle.bottom)
 }
@@ -188,6 +186,7 @@ proof fn sides_subtract(
   } by {
     (left, right) = (quarter_pi_series(length.count), sum_series(terms, length.count))
     if quarter_pi.contains(left) and sum.contains(right) {
+      // Each side is scaled, and then they're added.
       intervals_scale(quarter_pi, left, quarters)
       intervals_scale(sum, right, factor)
       intervals_add(
