@@ -16,7 +16,8 @@ pub spec fn PiFraction.equals_quarters(self, quarters: Int) -> Bool {
 // Returns quarters * pi/4 in its lowest terms.
 pub fn PiFraction.of_quarters(quarters: Integer) -> PiFraction {
   claim result.equals_quarters(quarters.value())
-  claim result.denominator.value() == 1 or result.numerator.value() % 2 != 0
+  claim result.denominator.value() == 1
+    or (4 % result.denominator.value() == 0 and result.numerator.value() % 2 != 0)
 
   (twos, denominator) = match split_turns(quarters).eighths {
     0 | 4 => (2, 1)

@@ -91,6 +91,8 @@ fn verify(text: Str) -> u8 {
       and (exit_code == success) == (formula.is_true() and formula.claimed.numerator.value() != 0)
   }
 
+  claim if result == success { last parse_formula(_) returned formula and formula.is_true() }
+
   formula = parse_formula(text) catch e {
     line = text.lines().get(e.line - 1) else ""
     io.print_error("machin: {e.message}\n  {line}\n  {"^".pad_start(e.column)}")
@@ -103,6 +105,8 @@ fn verify(text: Str) -> u8 {
 
 // Returns the exit code, unless the text couldn't be written.
 fn print(text: Str, exit_code: u8) -> u8 {
+  claim result == exit_code or result == lost_output
+
   io.with_stdout(add => add(text)) catch e {
     return io.report(lost_output, "machin: the output is incomplete: {e}")
   }
