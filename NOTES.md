@@ -19,7 +19,8 @@
   have no common factor, their terms go from the smallest denominator up, and their multiple of pi
   is positive.
 - Of two formulas with the same measure, the one with fewer terms comes first, and then the one
-  whose largest denominator is smaller.
+  whose largest denominator is smaller. Measures are compared as 64-bit floats, so rounding may
+  order two that are equal or nearly so.
 - With `--from 1`, `pi/4 = atan(1/1)` is a formula too. Its measure is infinite, so it comes last.
 - A prime of the form 4k+3 is accepted and has no effect, which the heading says. A number that's no
   prime is refused, and so is a range with no prime in it.

@@ -61,19 +61,38 @@ in the command line, and 3 if the output couldn't be written.
 
 ## How sure it is
 
-**Proved,** for every call that returns:
-- The fast multiplication gives a number with exactly the angle of the whole product of (n+i)^c.
-- In every formula that's offered or confirmed, that product lies exactly on an axis or a diagonal,
-  and the multiple of pi/4 that it's given isn't zero.
-- The check on a count of turns passes only if every angle within the bounds that it's given is less
-  than pi/4 away from that count. That it's given bounds that hold the true sum is only tested.
-- A formula is confirmed only if its fraction of pi equals the multiple that was counted, and is told
-  that it has the wrong multiple only if it doesn't.
+### What "true" means in the proofs
 
-**Checked on every call:** the count of turns agrees with the direction of the product, and in
-`verify`, the factors cancel exactly when the product says so. The program stops if they don't.
+The prover has no real numbers. So a sum is said to be k times pi/4 if the product of (n+i)^c lies
+at that angle, and the arctangent series, cut off at any length from some point on, put the sum less
+than pi/4 away from it. It's proved that only one k can do both. These textbook facts are assumed:
+- Multiplying complex numbers adds their angles, and the series converge to the arctangents.
+- pi/4 is atan(1/2) + atan(1/3).
+- The only fractions of pi with a rational tangent are the multiples of pi/4.
 
-**Only tested:** the bounds from the arctangent series, that a true formula is always recognized,
-however large, reading and printing formulas, factoring, the size of an error, the ranking, and
-that the search keeps to your choices and misses nothing cheaper. The search is compared with trying
-every subset, and with published formulas.
+### Proved, for every call that returns
+
+| What's proved | Where it stops |
+|-|-|
+| `verify` confirms every true formula for pi, however large, and nothing else. Full turns count, and a sum of zero is never confirmed. It exits with 0 only if the formula is true. | Reading the formula and wording the answer are only tested. |
+| The verdict names the step that fails: the factors don't cancel, the sum is zero, or it's another multiple of pi/4, and which. | Which factors are left over is only tested. |
+| Each n+i is the product of the factors that are found for it. | That they're primes, and printing them, are only tested. |
+| The bounds that a wrong formula's error comes from hold that error. Its exact sum is a multiple of pi/4 that's near it, plus the angle that remains. | Turning the bounds into four digits, and writing that angle as an arctangent, are only tested. |
+| Every discovered formula is true, full turns included, and its multiple of pi is positive. | Laying out the table is only tested. |
+| The sieve finds all the n in the range for which n^2+1 has only 2 and the chosen primes, and no others. | Reading `--primes`, finding each prime's complex factors, and the powers that the sieve gives each number are only tested. |
+| `discover` keeps to `--from`, `--to`, the chosen primes, `--terms` and `--top`. It lists formulas from the lowest measure to the highest, and never the same terms twice. | That the measure is Lehmer's is only tested, and so is that no formula comes again in another order or as a multiple. |
+| A ranking never drops a formula that it was offered in favor of one with a higher measure. | That the search finds and offers every formula that belongs in the list is only tested, and so is the order of ties. |
+
+The search is compared with trying every subset, with a search that prunes nothing for its work, and
+with published formulas. That a command ends, and doesn't crash, is only tested.
+
+### Checked on every call
+
+The program stops if any of these fails:
+- The count of turns agrees with the direction of the product.
+- In `verify`, the factors cancel exactly when the product says so.
+- In `discover`, the primes do cancel in each combination that the solver gives.
+- A measure is a number that isn't negative, so any two can be compared.
+
+If the solver's numbers outgrow 64 bits, `discover` lists nothing. That's tested with made-up powers,
+since no search that's short enough to run is known to get there.
