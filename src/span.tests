@@ -1,3 +1,8 @@
+import ./identity { evaluate }
+import ./primes { split_primes_up_to }
+import ./sieve { smooth_numbers }
+import ./terms { Term }
+
 fn number(exponents: [Int]) -> Smooth {
   var powers = List<PrimePower>()
   for prime, exponent in exponents {
@@ -34,6 +39,24 @@ test "coefficients far above a billion are worked out, until a product overflows
   rows: List<List<Int>> = [[large, 1], [1, large]]
   expect relation_of(rows, [sign, 0]) == [sign * large, -sign, 1 - large * large]
   expect relation_of(rows, [sign * (1 << 50), 0]) fails TooLarge {}
+}
+
+test "a real formula with coefficients in the billions is solved" {
+  // These are all the n from 2,604,077,057 to ten billion that factor over the primes up to 257.
+  denominators = [
+    2604077057, 2701984943, 2971354082, 3124782318, 3261365450, 3388021507, 3558066693,
+    3614458778, 3755863457, 3955080927, 4038832337, 4128505997, 4418371693, 4696689522,
+    5271470807, 5404127383, 5475957057, 5684017953, 6136995793, 6829998457, 7082501588,
+    7959681215, 8193535810, 8895085098, 8958238985, 9566096322,
+  ]
+  primes = copy split_primes_up_to(257)[1..]
+  numbers = denominators.flat_map(n => smooth_numbers(n, n, primes))
+  last = numbers.size - 1
+  span = Span.of(numbers, List.filled_by(last, at => Size(at))) else panic("they're independent")
+  coefficients = span.relation(numbers[last]) else panic("the last one cancels them")
+  expect coefficients.map(coefficient => coefficient.abs()).max() == 4_905_385_591
+  terms = List.filled_by(numbers.size, at => Term(coefficients[at], denominators[at]))
+  expect evaluate(terms) is :multiple_of_pi(_)
 }
 
 expect narrow(Int.max_value()) == Int.max_value() and narrow(-Int.max_value()) == -Int.max_value()
