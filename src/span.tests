@@ -1,3 +1,4 @@
+import random
 import ./identity { evaluate }
 import ./primes { split_primes_up_to }
 import ./sieve { smooth_numbers }
@@ -83,5 +84,31 @@ test "a relation cancels every prime, and one is found whenever there's one" (
   expect found[3] != 0 and found[0].gcd(found[1]).gcd(found[2]).gcd(found[3]) == 1
   for prime in 0..5 {
     expect [0, 1, 2].sum(at => found[at] * rows[at][prime]) + found[3] * last[prime] == 0
+  }
+}
+
+type PrimeCount = Int where 1 <= it <= 25
+
+// The largest power with which no determinant of this size can outgrow 64 bits, by Hadamard's
+// bound.
+fn largest_safe_power(size: Int) -> Int {
+  (F64(2).pow(62.0 / F64(size)) / F64(size).sqrt()).floor().to_int() else panic("it's below 2^63")
+}
+
+test "nothing is refused while its determinants fit in 64 bits" (size: PrimeCount, seed: u64) {
+  largest = largest_safe_power(size)
+  var rng = random.new(seed), rows = List<List<Int>>()
+  for _ in 0..=size {
+    rows.push(List.filled_by(size, _ => rng.below(largest + 1) - rng.below(largest + 1)))
+  }
+
+  // There's one more number than primes, so the last one cancels unless the others already do.
+  span = span_of(rows[..size]) else return
+  found = span.relation(number(rows[size])) else panic("the others span every prime")
+  expect found[size] != 0
+  for prime in 0..size {
+    var left: i128 = 0
+    for at, row in rows { left += i128(found[at]) * row[prime] }
+    expect left == 0
   }
 }
