@@ -24,8 +24,8 @@
 - With `--from 1`, `pi/4 = atan(1/1)` is a formula too. Its measure is infinite, so it comes last.
 - A prime of the form 4k+3 is accepted and has no effect, which the heading says. A number that's no
   prime is refused, and so is a range with no prime in it.
-- `discover` and `factor` take denominators up to 2^63-1. If the solver's numbers outgrow 64 bits,
-  which takes coefficients in the billions, `discover` says so and exits with 2.
+- `discover` and `factor` take denominators up to 2^63-1. If a combination's coefficients outgrow
+  64 bits before their common factor is divided out, `discover` says so and exits with 2.
 - When `discover` finds no formula, it says how many minimal combinations add up to zero.
 - `verify` doesn't confirm a sum of zero, even if it's written as `0 = ...`, and exits with 1.
 - `verify` also reads `arctan`, `arccot`, `atan(1)`, `π`, `Pi`, `PI`, `−`, and `*`, `·` or `×` after a

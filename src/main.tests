@@ -204,15 +204,16 @@ test "every formula that's discovered is confirmed when it's pasted into verify"
   })
 }
 
-// No real range overflows the solver in a search that's short enough to run, so this makes up three
-// numbers with huge powers. The numbers before them are real, and give formulas with two terms.
+// No real range is known to overflow the solver, so this makes up three numbers with huge powers of
+// 29 and 41. The numbers before them are real, have neither prime, and give formulas with two
+// terms.
 fn discover_with_huge_powers() -> u8 {
-  primes = parse_primes("5,13") catch _ { panic("they're primes") }
+  primes = parse_primes("5,13,29,41") catch _ { panic("they're primes") }
   var survey = Survey.of(2, 7, primes)
-  for at, (fives, thirteens) in [(1 << 40, 1), (1, 1 << 40), (1 << 40, -3)] {
+  for at, (first, second) in [(1 << 40, 1), (1, 1 << 40), (1 << 40, -3)] {
     powers: List<PrimePower> = [
-      PrimePower { prime: 0, exponent: fives },
-      PrimePower { prime: 1, exponent: thirteens },
+      PrimePower { prime: 2, exponent: first },
+      PrimePower { prime: 3, exponent: second },
     ]
     survey.numbers.push(Smooth { denominator: 1000 + at, powers })
   }

@@ -1,8 +1,8 @@
 // Solves for the whole-number combination in which a few numbers' primes cancel.
 import ./sieve { PrimePower, Smooth }
 
-// The solver's numbers outgrew 64 bits. That takes coefficients in the billions, and so far more
-// terms than a search gets through in practice.
+// A determinant of the numbers' powers outgrew 64 bits. The coefficients are such determinants,
+// with their common factor divided out.
 pub data TooLarge {}
 
 // The powers of some independent numbers, in reduced echelon form.
@@ -48,12 +48,20 @@ fn clear_column(edit cells: [Int], width: Int, pivot_row: Int, column: Int, last
     if row == pivot_row { continue }
     multiple = cells[row * width + column]
     for at in 0..width {
-      crossed = narrow(
+      crossed =
         i128(cells[row * width + at]) * pivot - i128(cells[pivot_row * width + at]) * multiple
-      )
-      cells[row * width + at] = if last_pivot == 1 { crossed } else { crossed / last_pivot }
+      cells[row * width + at] = if last_pivot == 1 {
+        narrow(crossed)
+      } else {
+        divide(crossed, last_pivot)
+      }
     }
   }
+}
+
+// Most dividends fit in 64 bits, where dividing is quicker.
+fn divide(dividend: i128, divisor: Int) -> Int {
+  if fits(dividend) { Int(dividend) / divisor } else { narrow(dividend / divisor) }
 }
 
 // Returns coefficients for the span's numbers and then for `last`, with no common factor, that make
@@ -90,8 +98,10 @@ fn exponent_of(powers: [PrimePower], prime: Size) -> Int {
   powers.first_where(power => power.prime == prime)?.exponent else 0
 }
 
-// The result can be negated safely.
+// A number that fits can be negated safely.
+fn fits(number: i128) -> Bool { -Int.max_value() <= number <= Int.max_value() }
+
 fn narrow(number: i128) -> Int {
-  if not -Int.max_value() <= number <= Int.max_value() { fail TooLarge {} }
+  if not fits(number) { fail TooLarge {} }
   Int(number)
 }

@@ -35,7 +35,7 @@ test "coefficients that outgrow 64 bits are reported" {
   expect span_of([[large, 1], [1, large]]) fails TooLarge {}
 }
 
-test "coefficients far above a billion are worked out, until a product overflows" {
+test "coefficients far above a billion are worked out, until one outgrows 64 bits" {
   (large, sign) = (1 << 20, each(1, -1))
   rows: List<List<Int>> = [[large, 1], [1, large]]
   expect relation_of(rows, [sign, 0]) == [sign * large, -sign, 1 - large * large]
