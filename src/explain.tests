@@ -30,3 +30,10 @@ test "a product that's too large to work out still gets its error to four digits
 }
 
 expect section_of("Work", "[1]") == "The series for atan(1/1) is too slow to use."
+
+test "a term that's added and taken away again is no work" {
+  // Substituting atan(1/5) = 2 atan(1/10) - atan(1/515) into Machin's formula gives Simson's.
+  expect section_of("Work", "4[5] - [239] - 4[5] + 8[10] - 4[515]")
+    == "Lehmer's measure is 1.7892: 1,000 digits take about 895 series terms."
+  expect section_of("Work", "4[5] - [239] + [1] - [1]") == section_of("Work", "4[5] - [239]")
+}
