@@ -30,6 +30,8 @@
 - `verify` doesn't confirm a sum of zero, even if it's written as `0 = ...`, and exits with 1.
 - `verify` also reads `arctan`, `arccot`, `atan(1)`, `π`, `Pi`, `PI`, `−`, and `*`, `·` or `×` after a
   coefficient. One side has to be a fraction of pi or 0, and the other a sum of arctangents.
+- In the work that `verify` gives, a denominator counts once, and not at all if its coefficients add
+  up to zero.
 - `verify` splits off every prime up to 30,000. Larger ones may be shown multiplied together, where
   every term has them in the same proportion.
 - If a wrong formula's product is too large to work out, its error is given only to four digits.
