@@ -34,3 +34,9 @@ for top in $(seq 1 30) 100 1000; do
   [ "$(wc -l < out)" -eq $top ]
   head -n $top whole | cmp - out
 done
+
+# A list of all 712,363 formulas takes some 10 seconds of processor time.
+(ulimit -t 60; exec "$PROGRAM" discover --to 3000 --terms 6 --top 9999999) > out
+grep atan out | awk '{ print $2 }' > measures
+[ "$(wc -l < measures)" -eq 712363 ]
+LC_ALL=C sort -c -n measures
