@@ -3,27 +3,36 @@ import ./identity { Identity }
 import ./terms { Term }
 import ./work { Measure }
 
+part proofs/ranking
+
 pub type Count = Int where it >= 1
 
 pub data Ranked { measure: Measure, identity: Identity }
 
-// The formulas go from least work to most, each with its own measure, and none is there twice.
-pub spec fn is_ranked(formulas: [Ranked]) -> Bool {
-  (every ranked in formulas {
+spec fn are_measured(formulas: [Ranked]) -> Bool {
+  every ranked in formulas {
     identical(ranked.measure, work.measure(ranked.identity.terms))
-  })
-    and every later in 0..formulas.size {
-      every earlier in 0..later {
-        formulas[earlier].measure <= formulas[later].measure
-          and formulas[earlier].identity.terms != formulas[later].identity.terms
-      }
-    }
+  }
 }
 
-pub type Ranking { pub readonly capacity: Count, pub readonly best: List<Ranked> }
-  claim @best.size <= @capacity and is_ranked(@best)
+// The formulas go from least work to most, each with its own measure, and none is there twice.
+pub spec fn is_ranked(formulas: [Ranked]) -> Bool {
+  are_measured(formulas) and every later in 0..formulas.size {
+    every earlier in 0..later {
+      formulas[earlier].measure <= formulas[later].measure
+        and formulas[earlier].identity.terms != formulas[later].identity.terms
+    }
+  }
+}
 
-pub fn Ranking.new(capacity: Count) -> Ranking { Ranking { capacity, best: [] } }
+// Offers wait until there are enough to be worth sorting in, since making room for each by itself
+// would move half of a long list.
+pub type Ranking { pub readonly capacity: Count, best: List<Ranked>, waiting: List<Ranked> }
+  claim @best.size <= @capacity and is_ranked(@best) and are_measured(@waiting)
+
+pub fn Ranking.new(capacity: Count) -> Ranking { Ranking { capacity, best: [], waiting: [] } }
+
+pub spec fn Ranking.held(self) -> [Ranked] { @best + @waiting }
 
 // A formula whose measure is above this has no place in the ranking.
 pub fn Ranking.ceiling(self) -> F64 {
@@ -33,17 +42,27 @@ pub fn Ranking.ceiling(self) -> F64 {
   if @best.size < @capacity { F64.infinity() } else { @best[@capacity - 1].measure }
 }
 
+spec fn lists(formulas: [Ranked], terms: [Term]) -> Bool {
+  any ranked in formulas { ranked.identity.terms == terms }
+}
+
 // The formula is listed, or else the list is full of formulas that are no more work.
+pub spec fn is_placed(terms: [Term], formulas: [Ranked], capacity: Int) -> Bool {
+  lists(formulas, terms)
+    or (formulas.size == capacity
+      and every ranked in formulas { ranked.measure <= work.measure(terms) })
+}
+
 pub spec fn Ranking.accounts_for(self, terms: [Term]) -> Bool {
-  (any ranked in @best { ranked.identity.terms == terms })
-    or (@best.size == @capacity and every ranked in @best { ranked.measure <= work.measure(terms) })
+  is_placed(terms, @best, @capacity) or lists(@waiting, terms)
 }
 
 // Of two formulas with the same measure, the one that was offered first stays ahead.
 pub fn Ranking.offer(edit self, take identity: Identity) {
   claim @capacity == old @capacity
-  claim every ranked in @best {
-    ranked.identity == identity or any before in old @best { before.identity == ranked.identity }
+  claim every ranked in @held() {
+    ranked.identity == identity
+      or any before in (old self).held() { before.identity == ranked.identity }
   }
 
   // Neither this formula nor any earlier one is left out in favor of one that's more work.
@@ -52,10 +71,87 @@ pub fn Ranking.offer(edit self, take identity: Identity) {
     if (old self).accounts_for(earlier.terms) { @accounts_for(earlier.terms) }
   }
 
-  measure = work.measure(identity.terms)
-  start = @best.partition_point(ranked => ranked.measure < measure)
-  place = @best.partition_point(ranked => ranked.measure <= measure)
-  if @best[start..place].any(ranked => ranked.identity.terms == identity.terms) { return }
-  @best.insert(place, Ranked { measure, identity })
-  @best.truncate(min(@capacity, @best.size))
+  @waiting.push(Ranked { measure: work.measure(identity.terms), identity })
+  if @waiting.size > @best.size / 4 {
+    @best = cheapest(replace(edit @best, []), replace(edit @waiting, []), @capacity)
+  }
+}
+
+// Returns the formulas that need the least work, in order.
+pub fn Ranking.into_list(take self) -> List<Ranked> {
+  claim result.size <= @capacity and is_ranked(result)
+  claim every ranked in result {
+    any before in @held() { before.identity == ranked.identity }
+  }
+
+  claim every offered: Identity {
+    if @accounts_for(offered.terms) { is_placed(offered.terms, result, @capacity) }
+  }
+
+  cheapest(take @best, take @waiting, @capacity)
+}
+
+// Sorts the offers into a list that's ranked already, and returns the first few.
+fn cheapest(take best: List<Ranked>, take offers: List<Ranked>, capacity: Count) -> List<Ranked> {
+  proved require is_ranked(best) and are_measured(offers)
+  claim result.size <= capacity and is_ranked(result)
+  claim every ranked in result {
+    any before in best + offers { before.identity == ranked.identity }
+  }
+
+  claim every offered: Identity {
+    if is_placed(offered.terms, best, capacity) or lists(offers, offered.terms) {
+      is_placed(offered.terms, result, capacity)
+    }
+  }
+
+  spec before = best
+  spec added = offers
+  var all = best
+  all.append(offers)
+  all.sort_with((a, b) => a.measure < b.measure)
+  kept = first_without_repeats(all, capacity)
+  prove every ranked in before { is_placed(ranked.identity.terms, kept, capacity) }
+  prove every ranked in added { is_placed(ranked.identity.terms, kept, capacity) }
+  prove every offered: Identity {
+    if is_placed(offered.terms, before, capacity) { is_placed(offered.terms, kept, capacity) }
+  } by {
+    stays_placed(offered.terms, before, kept, capacity)
+  }
+
+  kept
+}
+
+fn first_without_repeats(take sorted: List<Ranked>, count: Count) -> List<Ranked> {
+  proved require are_measured(sorted) and every later in 0..sorted.size {
+    every earlier in 0..later { sorted[earlier].measure <= sorted[later].measure }
+  }
+
+  claim result.size <= count and is_ranked(result)
+  claim every ranked in result {
+    any before in sorted { before.identity == ranked.identity }
+  }
+
+  claim every ranked in sorted { is_placed(ranked.identity.terms, result, count) }
+
+  spec all = sorted
+  var kept = List<Ranked>()
+  for at, next in take sorted {
+    invariant kept.size <= count and is_ranked(kept)
+    invariant every ranked in kept {
+      any before in all { before.identity == ranked.identity }
+    }
+
+    invariant every ranked in kept {
+      every rest in all[at..] { ranked.measure <= rest.measure }
+    }
+
+    invariant every done in all[..at] { lists(kept, done.identity.terms) }
+
+    if kept.size == count { break }
+    ties = kept[kept.partition_point(ranked => ranked.measure < next.measure)..]
+    if not ties.any(ranked => ranked.identity.terms == next.identity.terms) { kept.push(next) }
+  }
+
+  kept
 }

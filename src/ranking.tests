@@ -1,5 +1,6 @@
 import ./identity { evaluate }
 import ./parse { parse_formula }
+import ./samples { machin, sum_of }
 
 fn after_offers(capacity: Count, formulas: [Str]) -> Ranking {
   var ranking = Ranking(capacity)
@@ -14,7 +15,7 @@ fn after_offers(capacity: Count, formulas: [Str]) -> Ranking {
 test "the cheapest formulas are kept, in order" {
   offers = ["[1]", "[2] + [3]", "12[18] + 8[57] - 5[239]", "2[3] + [7]", "4[5] - [239]"]
   capacity = each(1..=6)
-  kept = after_offers(capacity, offers).best.map(ranked => ranked.measure.to_fixed(2))
+  kept = after_offers(capacity, offers).into_list().map(ranked => ranked.measure.to_fixed(2))
   expect kept.join(" ")
     == ["1.79", "1.85", "3.28", "5.42", "Infinity"].first_items(capacity).join(" ")
 }
@@ -27,6 +28,27 @@ test "there's no ceiling until the ranking is full" {
 test "a tie stays in the order of its offers, and a repeat is ignored" {
   offers = ["2[2] + 2[3]", "[2] + [3]", "2[2] + 2[3]", "3[2] + 3[3]", "[2] + [3]"]
   capacity = each(1..=4)
-  kept = after_offers(capacity, offers).best.map(ranked => "{ranked.identity.quarters}")
+  kept = after_offers(capacity, offers).into_list().map(ranked => "{ranked.identity.quarters}")
   expect kept.join(" ") == ["2", "1", "3"].first_items(capacity).join(" ")
+}
+
+type Few = Int where 1 <= it <= 12
+type Capacity = Int where 1 <= it <= 30
+
+// Formulas with the same denominators tie, and there are few enough of them to be offered again.
+test "a long ranking matches sorting all the offers" (
+  offers: List<(Few, Few)>,
+  capacity: Capacity,
+) {
+  var ranking = Ranking(capacity), distinct = List<List<Term>>()
+  for (times, n) in offers {
+    // atan(1/n) = atan(1/(n+1)) + atan(1/(n^2+n+1)), which is added to Machin's formula.
+    terms = sum_of([(times, n + 5), (-times, n + 6), (-times, (n + 5) * (n + 6) + 1)]) + machin()
+    :multiple_of_pi(identity) = evaluate(terms) else panic("it's true")
+    ranking.offer(identity)
+    distinct.push_unique(terms)
+  }
+
+  expect ranking.into_list().map(ranked => ranked.identity.terms)
+    == distinct.sorted_by(terms => work.measure(terms)).first_items(capacity)
 }

@@ -49,13 +49,13 @@ pub fn search(numbers: [Smooth], primes: [SplitPrime], max_terms: Count, top: Co
   // Short formulas and small denominators are quick to search, and prune the rest. Any set of more
   // numbers than primes cancels, so a minimal one has at most one more.
   for size in 1..=min(max_terms, min(primes.size + 1, numbers.size)) {
-    invariant ranking.capacity == top and all_draw_on(ranking.best, pool.numbers, max_terms)
+    invariant ranking.capacity == top and all_draw_on(ranking.held(), pool.numbers, max_terms)
 
     for firsts in pool.positions.reversed().chunks(walks_at_once) {
       ceiling = ranking.ceiling()
       for found in parallel.map(firsts, first => walk_from(pool, first, size, ceiling, top)) {
         for ranked in found.formulas {
-          invariant ranking.capacity == top and all_draw_on(ranking.best, pool.numbers, max_terms)
+          invariant ranking.capacity == top and all_draw_on(ranking.held(), pool.numbers, max_terms)
 
           ranking.offer(ranked.identity)
         }
@@ -65,7 +65,7 @@ pub fn search(numbers: [Smooth], primes: [SplitPrime], max_terms: Count, top: Co
     }
   }
 
-  Findings { formulas: ranking.best, zero_count }
+  Findings { formulas: ranking.into_list(), zero_count }
 }
 
 // The numbers to choose from, from the largest denominator down, which is from least work to most.
@@ -117,7 +117,7 @@ type Walk {
   // A number is taken if it's chosen, or if all its uses here have been tried.
   is_taken: List<Bool>,
 }
-  claim all_draw_on(@ranking.best, @pool.numbers, @size)
+  claim all_draw_on(@ranking.held(), @pool.numbers, @size)
 
 // The chosen numbers' total work, and the logarithm of the product of their lone primes.
 data Totals { measure: F64, lone_log: F64 }
@@ -137,7 +137,7 @@ fn walk_from(pool: Pool, first: Size, size: Int, ceiling: F64, top: Count) -> Fi
   }
 
   walk.try_each([first], Totals { measure: 0.0, lone_log: 0.0 })
-  Findings { formulas: walk.ranking.best, zero_count: walk.zero_count }
+  Findings { formulas: (take walk.ranking).into_list(), zero_count: walk.zero_count }
 }
 
 // Tries each candidate as the next number. One that has been tried stays taken for the rest of this
