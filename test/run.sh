@@ -41,3 +41,8 @@ if [ -w /dev/full ]; then
   expect_exit 3 sh -c '"$PROGRAM" verify "4[5] - [239]" > /dev/full'
   expect_text err 'the output is incomplete'
 fi
+
+# Euler's sum of atan(1/(n^2+n+1)) gives pi/4 at any length. This takes a few seconds.
+terms=$(seq 20000 | awk '{ printf "[%d] + ", $1 * $1 + $1 + 1 }')
+(set -f; ulimit -t 30; exec "$PROGRAM" verify $terms '[20001]') > out
+grep -qF 'so the sum is exactly pi/4.' out
