@@ -67,3 +67,20 @@ test "the factors' norms share no prime" (denominators: [Denominator; 4]) {
     for other in norms[..at] { expect norm.magnitude.gcd(other.magnitude).to_u64() == 1 }
   }
 }
+
+type Middling = Int where 1 <= it <= 1_000_000_000
+
+test "a long sum's factors share no prime, and none hides a small one" (starts: List<Middling>) {
+  // n^2+n+1 has the factors of both n and n+1, large ones included.
+  terms = starts.flat_map(n => [Term(1, n * n + n + 1), Term(-1, n), Term(1, n + 1)])
+  ledger = Ledger.of(terms)
+  expect ledger.unbalanced().is_empty()
+
+  var earlier = Nat.from_u64(1)
+  for account in ledger.accounts {
+    norm = account.factor.norm().to_int() else panic("it divides the norm of n or of n+1")
+    expect trial_primes.all(prime => norm == prime.norm or norm % prime.norm != 0)
+    expect not share_a_prime(earlier, Nat.from_u64(u64(norm)))
+    earlier = earlier.mul(Nat.from_u64(u64(norm)))
+  }
+}
