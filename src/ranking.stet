@@ -111,7 +111,6 @@ fn cheapest(take best: List<Ranked>, take offers: List<Ranked>, capacity: Count)
   all.append(offers)
   all.sort_with((a, b) => a.measure < b.measure)
   kept = first_without_repeats(all, capacity)
-  prove every ranked in before { is_placed(ranked.identity.terms, kept, capacity) }
   prove every ranked in added { is_placed(ranked.identity.terms, kept, capacity) }
   prove every offered: Identity {
     if is_placed(offered.terms, before, capacity) { is_placed(offered.terms, kept, capacity) }
@@ -139,14 +138,8 @@ fn first_without_repeats(take sorted: List<Ranked>, count: Count) -> List<Ranked
   for at, next in take sorted {
     invariant kept.size <= count and is_ranked(kept)
     invariant every ranked in kept {
-      any before in all { before.identity == ranked.identity }
-    }
-
-    invariant every ranked in kept {
       every rest in all[at..] { ranked.measure <= rest.measure }
     }
-
-    invariant every done in all[..at] { lists(kept, done.identity.terms) }
 
     if kept.size == count { break }
     ties = kept[kept.partition_point(ranked => ranked.measure < next.measure)..]

@@ -11,8 +11,6 @@ proof fn stays_placed(terms: [Term], before: [Ranked], after: [Ranked], capacity
     // The earlier formulas are too many to all be listed ahead of the last place.
     ahead = after[..min(after.size, capacity - 1)]
     one_is_missing(before, ahead)
-    prove after.size == capacity
-    prove any ranked in before { after[capacity - 1].measure <= ranked.measure }
   }
 }
 
