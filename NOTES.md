@@ -12,7 +12,7 @@
 2. A combination that adds up to zero is never offered or confirmed as a formula for pi.
 3. A true formula is never called wrong, and a wrong one is shown exactly where it fails.
 4. A discovered formula uses only the denominators and the primes that I chose, apart from 2.
-5. Formulas are listed from least work to most, none twice, and no cheaper one is left out.
+5. Formulas are listed from least work to most, none twice, and no cheaper minimal one is left out.
 
 ## Other rules
 - Only minimal formulas are listed, from which no denominator can be left out. Their coefficients

@@ -36,6 +36,8 @@ primes. These times are from four cores.
 | `machin discover --to 1000000 --primes 2..1000` | 5 s |
 | `machin discover --to 100000000 --terms 6` | 6 s |
 | `machin discover --to 100000000 --terms 7` | 50 s |
+| `machin discover --terms 6 --top 10000000`, which lists all 1.7 million formulas | 16 s |
+| `machin discover --from 10000 --to 30000000 --terms 12`, whose formulas are all long | 50 s |
 
 To see the factors of each n+i that the search draws on, give `factor` the same range and primes:
 
@@ -77,14 +79,15 @@ than pi/4 away from it. It's proved that only one k can do both. These textbook 
 | `verify` confirms every true formula for pi, however large, and nothing else. Full turns count, and a sum of zero is never confirmed. It exits with 0 only if the formula is true. | Reading the formula and wording the answer are only tested. |
 | The verdict names the step that fails: the factors don't cancel, the sum is zero, or it's another multiple of pi/4, and which. | Which factors are left over is only tested. |
 | Each n+i is the product of the factors that are found for it. | That they're primes, and printing them, are only tested. |
-| The bounds that a wrong formula's error comes from hold that error. Its exact sum is a multiple of pi/4 that's near it, plus the angle that remains. | Turning the bounds into four digits, and writing that angle as an arctangent, are only tested. |
+| The bounds that a wrong formula's error comes from hold that error. Its exact sum is a multiple of pi/4 that's near it, plus the angle that remains. | Turning the bounds into four digits and "too large" or "too small", and writing that angle as an arctangent, are only tested. |
 | Every discovered formula is true, full turns included, and its multiple of pi is positive. | Laying out the table is only tested. |
 | The sieve finds all the n in the range for which n^2+1 has only 2 and the chosen primes, and no others. | Reading `--primes`, finding each prime's complex factors, and the powers that the sieve gives each number are only tested. |
 | `discover` keeps to `--from`, `--to`, the chosen primes, `--terms` and `--top`. It lists formulas from the lowest measure to the highest, and never the same terms twice. | That the measure is Lehmer's is only tested, and so is that no formula comes again in another order or as a multiple. |
 | A ranking never drops a formula that it was offered in favor of one with a higher measure. | That the search finds and offers every formula that belongs in the list is only tested, and so is the order of ties. |
 
 The search is compared with trying every subset, with a search that prunes nothing for its work, and
-with published formulas. That a command ends, and doesn't crash, is only tested.
+with published formulas. That a command ends, and doesn't crash, is only tested. So is that a long
+list of formulas, or a long sum's answer, takes time roughly in proportion to its length.
 
 ### Checked on every call
 
@@ -95,4 +98,4 @@ The program stops if any of these fails:
 - A measure is a number that isn't negative, so any two can be compared.
 
 If the solver's numbers outgrow 64 bits, `discover` lists nothing. That's tested with made-up powers,
-since no search that's short enough to run is known to get there.
+since no real search is known to get there. A real formula with coefficients of 33 bits is tested too.
