@@ -10,6 +10,18 @@ fn verdict_on(formula: Str) -> (Int, Text) {
   (answer.exit_code, answer.stdout.lines().first_items(2).join(" / "))
 }
 
+// Returns the answer of a search that succeeds, given its lines as far as the table's last row.
+fn discovery(table_text: Str) -> CommandResult {
+  stdout = """
+    {table_text}
+
+    Each was verified by exact multiplication and a count of turns. The measure is Lehmer's, and
+    the work is about how many series terms give 1,000 digits.
+
+    """
+  CommandResult { stdout }
+}
+
 test "a true formula is confirmed, step by step" with scenarios {
   stdout = """
     Confirmed: pi/4 = 4 atan(1/5) - atan(1/239)
@@ -143,6 +155,75 @@ test "discover ranks the formulas in the range" with scenarios {
     """
   with_tool(() => {
     expect run_command("discover --to 1000 --primes 5,13 --top 3") == CommandResult { stdout }
+  })
+}
+
+test "discover searches with the primes of every list" with scenarios {
+  with_tool(() => {
+    expect run_command("discover --to 1000 --primes 5 --primes 13 --top 1") == discovery("""
+      Primes: 2, 5, 13
+      Numbers from 2+i to 1000+i that factor over them: 8
+
+      rank  measure  work  formula
+         1   1.7866   893  pi/4 = 12 atan(1/18) + 8 atan(1/57) - 5 atan(1/239)
+      """)
+    expect run_command("discover --to 1000 --primes 7 --primes 13 --top 1") == discovery("""
+      Primes: 2, 13 (no prime 4k+3 divides any n^2+1)
+      Numbers from 2+i to 1000+i that factor over them: 2
+
+      rank  measure  work  formula
+         1   1.8511   926  pi/4 = 4 atan(1/5) - atan(1/239)
+      """)
+  })
+}
+
+test "factor takes several lists, which may share a prime" with scenarios {
+  stdout = """
+    Primes: 2, 5, 13, 17
+    Numbers from 2+i to 30+i that factor over them: 9
+
+     2+i = (2+i)
+     3+i = (1+i)(2-i)
+     4+i = (4+i)
+     5+i = (1+i)(3-2i)
+     7+i = -i(1+i)(2+i)^2
+     8+i = (2-i)(3+2i)
+    13+i = (1+i)(2-i)(4-i)
+    18+i = i(2-i)^2(3-2i)
+    21+i = -i(1+i)(3+2i)(4+i)
+
+    """
+  with_tool(() => {
+    expect run_command("factor --primes 13..17 --to 30 --primes=5,13") == CommandResult { stdout }
+  })
+}
+
+test "a mistake is refused even if a good list follows it" with scenarios {
+  with_tool(() => {
+    expect run_command("discover --to 1000 --primes 15 --primes 13")
+      == CommandResult { exit_code: 2, stderr: "machin: --primes: 15 isn't a prime\n" }
+    expect run_command("factor --to 100 --primes 5 --primes 24..28 --primes 13")
+      == CommandResult { exit_code: 2, stderr: "machin: --primes: 24..28 has no prime\n" }
+  })
+}
+
+test "of any other option that's repeated, the last value counts" with scenarios {
+  options = "--to 1000 --primes 13 --terms 3 --to 50 --top 2 --primes 5 --top 8"
+  with_tool(() => {
+    expect run_command("discover {options}") == discovery("""
+      Primes: 2, 5, 13
+      Numbers from 2+i to 50+i that factor over them: 6
+
+      rank  measure   work  formula
+         1   3.0872  1,544  pi/4 = 3 atan(1/7) + 2 atan(1/8) + 2 atan(1/18)
+         2   3.2792  1,640  pi/4 = 2 atan(1/3) + atan(1/7)
+         3   3.3346  1,667  pi/4 = 3 atan(1/5) + 2 atan(1/8) - atan(1/18)
+         4   3.7213  1,861  pi/4 = 2 atan(1/5) + atan(1/7) + 2 atan(1/8)
+         5   3.9999  2,000  pi/4 = 3 atan(1/3) - atan(1/8) - atan(1/18)
+         6   4.3232  2,162  pi/4 = 2 atan(1/3) + atan(1/5) - atan(1/18)
+         7   4.5052  2,253  pi/4 = 2 atan(1/2) - atan(1/7)
+         8   5.2259  2,613  pi/2 = 3 atan(1/2) + atan(1/8) + atan(1/18)
+      """)
   })
 }
 
