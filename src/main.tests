@@ -227,6 +227,62 @@ test "of any other option that's repeated, the last value counts" with scenarios
   })
 }
 
+const low_primes = [2, 3, 5, 7, 11, 13, 17, 19, 23, 29, 31, 37, 41]
+
+// A range from one of the low primes to another, by their positions, or else a single one.
+data Item { first: Int, last: Int } where 0 <= first <= last < low_primes.size
+
+type Items = List<Item> where 1 <= it.size <= 3
+type Lists = List<Items> where 1 <= it.size <= 4
+
+fn list_text(items: Items) -> Text {
+  items
+    .map(item => {
+      (first, last) = (low_primes[item.first], low_primes[item.last])
+      if first == last { "{first}" } else { "{first}..{last}" }
+    })
+    .join(",")
+}
+
+fn run_with_lists(command: Str, lists: [Text]) -> CommandResult {
+  run_command("{command} --to 20 {lists.map(list => "--primes '{list}'").join(" ")}")
+}
+
+test "the primes are those that any list names, and no others" (lists: Lists) with scenarios {
+  command = each("factor", "discover")
+  texts = lists.map(items => list_text(items))
+  var named: List<Text> = ["2"]
+  for at, prime in low_primes {
+    is_named = lists.any(items => items.any(item => item.first <= at <= item.last))
+    if is_named and prime % 4 == 1 { named.push("{prime}") }
+  }
+
+  with_tool(() => {
+    answer = run_with_lists(command, texts)
+    expect answer.stdout.lines()[0].cut_text(" (").0 == "Primes: {named.join(", ")}"
+    expect answer == run_with_lists(command, [texts.join(",")])
+  })
+}
+
+test "a mistake in any list is refused as it is by itself" (lists: Lists, place: u8)
+    with scenarios {
+  command = each("factor", "discover")
+  mistake = each("", "5,", "15", "24..28", "13..5", "1000003")
+  var texts = lists.map(items => list_text(items))
+  texts.insert(Int(place) % (texts.size + 1), mistake)
+  with_tool(() => {
+    answer = run_with_lists(command, texts)
+    expect answer.exit_code == 2 and answer == run_with_lists(command, [mistake])
+  })
+}
+
+test "with no list, the primes are those up to 100" with scenarios {
+  command = each("factor", "discover")
+  with_tool(() => {
+    expect run_with_lists(command, []) == run_with_lists(command, ["2..100"])
+  })
+}
+
 test "discover says so when all that cancels adds up to zero" with scenarios {
   stdout = """
     Primes: 2, 5, 13, 17, 29
