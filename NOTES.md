@@ -13,6 +13,7 @@
 3. A true formula is never called wrong, and a wrong one is shown exactly where it fails.
 4. A discovered formula uses only the denominators and the primes that I chose, apart from 2.
 5. Formulas are listed from least work to most, none twice, and no cheaper minimal one is left out.
+6. No prime that I name is dropped, whichever `--primes` it is in.
 
 ## Other rules
 - Only minimal formulas are listed, from which no denominator can be left out. Their coefficients

@@ -27,6 +27,10 @@ Build it with `stet release -o out/machin`, and put that folder on your PATH.
 | `--terms` | 4 | The most arctangents in a formula |
 | `--top` | 10 | How many formulas to list |
 
+In `discover` and `factor`, several `--primes` mean what one would with their lists joined by commas,
+so a prime may be in more than one, and a mistake in any is refused. The default applies only when
+there's no `--primes`. For any other option that's repeated, the last value counts.
+
 The search is exhaustive, so each further term takes about ten times as long, or more with many
 primes. These times are from four cores.
 

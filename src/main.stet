@@ -17,17 +17,17 @@ type Command =
   | verify(formula: Words)  // confirm a formula, such as "pi/4 = 4 atan(1/5) - atan(1/239)"
 
 data Discover {
-  from: Denominator = 2,      // the first denominator
-  to: Denominator = 100_000,  // the last denominator
-  primes: Text = "2..100",    // primes and ranges, such as 5,13,29..61
-  terms: Count = 4,           // the most arctangents in a formula
-  top: Count = 10,            // how many formulas to list
+  from: Denominator = 2,            // the first denominator
+  to: Denominator = 100_000,        // the last denominator
+  primes: List<Text> = ["2..100"],  // primes and ranges, such as 5,13,29..61 (2..100 by default)
+  terms: Count = 4,                 // the most arctangents in a formula
+  top: Count = 10,                  // how many formulas to list
 } where from <= to, "--from is above --to"
 
 data Factor {
-  from: Denominator = 2,      // the first denominator
-  to: Denominator = 100_000,  // the last denominator
-  primes: Text = "2..100",    // primes and ranges, such as 5,13,29..61
+  from: Denominator = 2,            // the first denominator
+  to: Denominator = 100_000,        // the last denominator
+  primes: List<Text> = ["2..100"],  // primes and ranges, such as 5,13,29..61 (2..100 by default)
 } where from <= to, "--from is above --to"
 
 Command is cli.Cli
@@ -66,7 +66,7 @@ fn discover(options: Discover) -> u8 {
     last parse_primes(_) returned primes and keeps_to(findings.formulas, options, primes)
   }
 
-  primes = parse_primes(options.primes) catch e { return refuse("--primes: {e.message}") }
+  primes = parse_primes(options.primes.join(",")) catch e { return refuse("--primes: {e.message}") }
   print_formulas(Survey.of(options.from, options.to, primes), options.terms, options.top)
 }
 
@@ -80,7 +80,7 @@ fn print_formulas(survey: Survey, max_terms: Count, top: Count) -> u8 {
 }
 
 fn factor(options: Factor) -> u8 {
-  primes = parse_primes(options.primes) catch e { return refuse("--primes: {e.message}") }
+  primes = parse_primes(options.primes.join(",")) catch e { return refuse("--primes: {e.message}") }
   print(Survey.of(options.from, options.to, primes).factor_table(), success)
 }
 

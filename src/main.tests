@@ -280,6 +280,7 @@ test "with no list, the primes are those up to 100" with scenarios {
   command = each("factor", "discover")
   with_tool(() => {
     expect run_with_lists(command, []) == run_with_lists(command, ["2..100"])
+    expect run_command("{command} --help").stdout.contains("(2..100 by default)")
   })
 }
 
