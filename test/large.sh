@@ -40,3 +40,15 @@ done
 grep atan out | awk '{ print $2 }' > measures
 [ "$(wc -l < measures)" -eq 712363 ]
 LC_ALL=C sort -c -n measures
+
+# Takes a search's options, and prints the denominators of its last row.
+last_denominators() {
+  "$PROGRAM" discover "$@" | grep atan | tail -n 1 | grep -o '(1/[0-9]*' | cut -c 4- | paste -s -d ' ' -
+}
+
+# Each list ends between two formulas that are the same work, and the shorter is the one to keep.
+# 1/log 4 = 1/log 8 + 1/log 64, and 1/log 8 = 1/log 16 + 1/log 4096.
+[ "$(last_denominators --to 931 --primes 5,13,17,37,53,241 --terms 7 --top 39593)" \
+  = '2 4 6 177 659 931' ]
+[ "$(last_denominators --from 4 --primes 5,13,17,29,97,257,673 --terms 7 --top 54961)" \
+  = '8 17 58 3307 4193 39307' ]
