@@ -1,5 +1,7 @@
+import random
 import ./identity { evaluate }
 import ./parse { parse_formula }
+import ./plain_order { goes_first }
 import ./samples { machin, sum_of }
 
 fn after_offers(capacity: Count, formulas: [Str]) -> Ranking {
@@ -49,6 +51,51 @@ test "a long ranking matches sorting all the offers" (
     distinct.push_unique(terms)
   }
 
-  expect ranking.into_list().map(ranked => ranked.identity.terms)
-    == distinct.sorted_by(terms => work.measure(terms)).first_items(capacity)
+  distinct.sort_with((a, b) => goes_first(a, b))
+  expect ranking.into_list().map(ranked => ranked.identity.terms) == distinct.first_items(capacity)
+}
+
+// In each row, the first denominator is as much work as the other two together.
+const tied_powers = [[4, 8, 64], [25, 125, 15_625], [36, 216, 46_656]]
+
+// Adds a multiple of atan(1/n) - atan(1/(n+1)) - atan(1/(n^2+n+1)), which is zero.
+fn add_zero(edit coefficients: Map<Int, Int>, times: Int, n: Int) {
+  coefficients.get_or_insert(n, 0) += times
+  for other in [n + 1, n * n + n + 1] { coefficients.get_or_insert(other, 0) -= times }
+}
+
+// Returns a true formula that has just these of the tied powers. Its other denominators are always
+// the same.
+fn formula_with(powers: [Int]) -> List<Term> {
+  var coefficients = Map.of_pairs([(5, 4), (239, -1)])
+  for row in tied_powers {
+    for n in row {
+      if powers.has(n) { add_zero(edit coefficients, 1, n) }
+      add_zero(edit coefficients, 2, n + 1)
+      add_zero(edit coefficients, 2, n * n + n + 1)
+    }
+  }
+
+  coefficients.map((n, coefficient) => Term(coefficient, n))
+}
+
+test "formulas that are the same work are in order, however they're offered" (
+  seed: u64,
+  capacity: Capacity,
+) {
+  var rng = random.new(seed), ranking = Ranking(capacity), distinct = List<List<Term>>()
+  for _ in 0..12 {
+    terms = formula_with(tied_powers.flat_map(row => match rng.below(5) {
+      0 => List<Int>()
+      1 | 2 => [row[0]]
+      else => [row[1], row[2]]
+    }))
+
+    :multiple_of_pi(identity) = evaluate(terms) else panic("it's true")
+    ranking.offer(identity)
+    distinct.push_unique(terms)
+  }
+
+  distinct.sort_with((a, b) => goes_first(a, b))
+  expect ranking.into_list().map(ranked => ranked.identity.terms) == distinct.first_items(capacity)
 }

@@ -1,6 +1,7 @@
 import math { pi }
 import random
 import ./formula { Formula }
+import ./plain_order { goes_first }
 import ./primes { split_primes_up_to }
 import ./sieve { smooth_numbers }
 
@@ -61,16 +62,15 @@ fn plain_relation(members: [Smooth], prime_count: Int) -> List<Int>? {
   found.coefficients.map(coefficient => coefficient / common)
 }
 
-data Plain { measure: F64, quarters: Int, terms: List<Term> }
+data Plain { quarters: Int, terms: List<Term> }
 
 // Tries every subset that extends `members`, with no pruning, and finds its angle with floats.
 fn plain_search(members: [Smooth], rest: [Smooth], prime_count: Int, room: Int) -> List<Plain> {
   if plain_relation(members, prime_count) is some(coefficients) {
     if coefficients.has(0) { return [] }
-    var angle = 0.0, measure = 0.0, terms = List<Term>()
+    var angle = 0.0, terms = List<Term>()
     for at, member in members {
       angle += F64(coefficients[at]) * (1.0 / F64(member.denominator)).atan()
-      measure += 1.0 / F64(member.denominator).log10()
     }
 
     quarters = (angle / (pi / 4.0)).round().to_int() else panic("it's small")
@@ -78,7 +78,7 @@ fn plain_search(members: [Smooth], rest: [Smooth], prime_count: Int, room: Int) 
       terms.push(Term(coefficients[at] * quarters.sign(), member.denominator))
     }
 
-    return [Plain { measure, quarters: quarters.abs(), terms }]
+    return [Plain { quarters: quarters.abs(), terms }]
   }
 
   var found = List<Plain>()
@@ -92,7 +92,8 @@ fn plain_search(members: [Smooth], rest: [Smooth], prime_count: Int, room: Int) 
 
 fn expect_same_as_plain(numbers: [Smooth], primes: [SplitPrime], max_terms: Int, top: Int) {
   all = plain_search([], numbers, primes.size, max_terms)
-  best = all.filter(plain => plain.quarters != 0).sorted_by(plain => plain.measure)
+  var best = all.filter(plain => plain.quarters != 0)
+  best.sort_with((a, b) => goes_first(a.terms, b.terms))
   findings = search(numbers, primes, max_terms, top)
   expect findings.formulas.map(ranked => (ranked.identity.quarters.to_int(), ranked.identity.terms))
     == best.first_items(top).map(plain => (some(plain.quarters), plain.terms))
@@ -155,4 +156,10 @@ test "of two formulas with the same measure, the one with fewer terms is first" 
   tied = formulas.filter(ranked => ranked.measure.to_fixed(4) == "3.6462")
   expect tied.map(ranked => ranked.identity.terms.size) == [5, 6]
   expect tied[0].measure == tied[1].measure
+}
+
+test "matches trying every subset when formulas are the same work" {
+  (numbers, primes) =
+    pool_of(each([2, 4, 6, 8, 64, 177, 659, 931], [8, 16, 17, 58, 3307, 4096, 4193, 39307]))
+  expect_same_as_plain(numbers, primes, 7, each(1..=8))
 }

@@ -28,3 +28,42 @@ test "the measure depends on what's left of each arctangent, however the sum is 
 
   expect found.to_fixed(9) == expected.to_fixed(9)
 }
+
+fn measure_of(denominators: [Int]) -> F64 { measure(denominators.map(n => Term(1, n))) }
+
+type Base = Int where 2 <= it <= 1500
+type Others = List<Int> where it.size <= 12 and it.all(n => n >= 2)
+
+// Returns the base's powers as far as 64 bits go, each at the position of its exponent.
+fn powers_of(base: Int) -> List<Int> {
+  var powers: List<Int> = [1]
+  while base.checked_pow(powers.size) is some(power) { powers.push(power) }
+  powers
+}
+
+// 1/k = 1/i + 1/j whenever (i - k)(j - k) = k^2.
+test "measures that are equal as exact numbers are equal as floats" (base: Base, others: Others) {
+  powers = powers_of(base)
+  rest = others.filter(n => not powers.has(n))
+  for k in 2..powers.size {
+    for i in k + 1..2 * k {
+      j = k + k * k / (i - k)
+      if k * k % (i - k) != 0 or j >= powers.size { continue }
+      expect measure_of(rest + [powers[k]]) == measure_of([powers[i], powers[j]] + rest.reversed())
+    }
+  }
+}
+
+test "measures that differ by one part in 10^14 are told apart" (base: Base, others: Others) {
+  for n in powers_of(base)[1..] {
+    // The slope of 1/log10(n) gives the step, and the extra hundredth allows for its curve.
+    rest = others.filter(other => other != n)
+    own = measure_of(rest + [n])
+    step = (1.01e-14 * own * F64(n) * F64(n).ln() * F64(n).log10()).ceil().to_int()
+    for sign in [-1, 1] {
+      near = n.checked_add(sign * (step else panic("it's far below n"))) else continue
+      if rest.has(near) { continue }
+      expect F64(sign) * (own - measure_of(rest + [near])) > 0.0
+    }
+  }
+}
