@@ -14,14 +14,14 @@
 4. A discovered formula uses only the denominators and the primes that I chose, apart from 2.
 5. Formulas are listed from least work to most, none twice, and no cheaper minimal one is left out.
 6. No prime that I name is dropped, whichever `--primes` it is in.
+7. Formulas that are exactly the same work are in this order, whatever the rounding: the one with
+   fewer terms first, then the one whose largest denominator is smaller, then its second largest,
+   and so on. The same order decides which of them `--top` cuts off.
 
 ## Other rules
 - Only minimal formulas are listed, from which no denominator can be left out. Their coefficients
   have no common factor, their terms go from the smallest denominator up, and their multiple of pi
   is positive.
-- Of two formulas with the same measure, the one with fewer terms comes first, and then the one
-  whose largest denominator is smaller. Measures are compared as 64-bit floats, so rounding may
-  order two that are equal or nearly so.
 - With `--from 1`, `pi/4 = atan(1/1)` is a formula too. Its measure is infinite, so it comes last.
 - A prime of the form 4k+3 is accepted and has no effect, which the heading says. A number that's no
   prime is refused, and so is a range with no prime in it.

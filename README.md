@@ -31,6 +31,12 @@ In `discover` and `factor`, several `--primes` mean what one would with their li
 so a prime may be in more than one, and a mistake in any is refused. The default applies only when
 there's no `--primes`. For any other option that's repeated, the last value counts.
 
+Two measures can be exactly equal when denominators are powers of the same number, as in
+1/log 4 = 1/log 8 + 1/log 64. Then the formula with fewer terms comes first, then the one whose
+largest denominator is smaller, then the one whose second largest is, and so on. `--top` cuts the list
+off in that order too. Measures that really differ, but by less than one part in 10^14, may come in
+either order.
+
 The search is exhaustive, so each further term takes about ten times as long, or more with many
 primes. These times are from four cores.
 

@@ -9,6 +9,17 @@ pub type Count = Int where it >= 1
 
 pub data Ranked { measure: Measure, identity: Identity }
 
+// Less work goes first, then fewer terms, and then smaller denominators, from the largest down.
+fn Ranked.goes_before(self, other: Ranked) -> Bool {
+  if @measure != other.measure { return @measure < other.measure }
+  tie_break(@identity.terms) < tie_break(other.identity.terms)
+}
+
+fn tie_break(terms: [Term]) -> (Int, List<Int>) {
+  denominators = terms.map(term => term.denominator.to_int() else panic("it came from the sieve"))
+  (terms.size, denominators.sorted().reversed())
+}
+
 spec fn are_measured(formulas: [Ranked]) -> Bool {
   every ranked in formulas {
     identical(ranked.measure, work.measure(ranked.identity.terms))
@@ -57,7 +68,7 @@ pub spec fn Ranking.accounts_for(self, terms: [Term]) -> Bool {
   is_placed(terms, @best, @capacity) or lists(@waiting, terms)
 }
 
-// Of two formulas with the same measure, the one that was offered first stays ahead.
+// Of two formulas with the same denominators, the one that was offered first stays ahead.
 pub fn Ranking.offer(edit self, take identity: Identity) {
   claim @capacity == old @capacity
   claim every ranked in @held() {
@@ -109,7 +120,7 @@ fn cheapest(take best: List<Ranked>, take offers: List<Ranked>, capacity: Count)
   spec added = offers
   var all = best
   all.append(offers)
-  all.sort_with((a, b) => a.measure < b.measure)
+  all.sort_with((a, b) => a.goes_before(b))
   kept = first_without_repeats(all, capacity)
   prove every ranked in added { is_placed(ranked.identity.terms, kept, capacity) }
   prove every offered: Identity {

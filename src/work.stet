@@ -1,13 +1,21 @@
 // The work of computing digits with a formula, by Lehmer's measure. Each term of the series for
 // atan(1/n) gives 2 log10(n) more digits, so that series costs in proportion to 1/log10(n).
 import big { Integer }
+import math
 import ./terms { Term }
 
 // This rules out NaN, which has no place in any order.
 pub type Measure = F64 where it >= 0.0
 
+// This is the least common multiple of 1 to 62, which are all the exponents that a power can have.
+const whole_share: i128 = 591_133_442_051_411_133_755_680_800
+
 // Each denominator needs one series, unless its coefficients add up to zero. The series for
 // atan(1/1) gains digits ever more slowly, so its measure is infinite.
+//
+// Measures that are equal as exact numbers are the same float, if their denominators fit in an Int.
+// The series for b^k is 1/k of the work of the one for b, so those shares are added up as whole
+// numbers for each base, and then the bases in a way that doesn't depend on their order.
 pub fn measure(terms: [Term]) -> Measure {
   var totals = Map<Integer, Integer>()
   for term in terms {
@@ -15,13 +23,39 @@ pub fn measure(terms: [Term]) -> Measure {
     total = total.add(term.coefficient)
   }
 
-  totals.retain((_, total) => not total.is_zero())
-  totals.keys().sum(denominator => {
-    // Only the top bits fit in a float.
-    dropped = max(denominator.magnitude.bit_length() - 64, 0)
-    top = denominator.shr(dropped).to_float() else panic("64 bits fit in a float")
-    1.0 / (top.log10() + F64(dropped) * F64(2).log10())
-  })
+  var shares = Map<Integer, i128>()
+  for denominator, total in totals {
+    if total.is_zero() { continue }
+    (base, exponent) = as_power(denominator)
+    shares.get_or_insert(base, 0) += whole_share / exponent
+  }
+
+  math.exact_sum(shares.map((base, share) => F64(share) / F64(whole_share) / log10(base)))
+}
+
+// Returns the smallest base of which the number is a power, and the exponent. A number beyond an
+// Int is never ranked, and is left as its own base.
+fn as_power(number: Integer) -> (Integer, Int) {
+  var base = number.to_int() else return (number, 1)
+  var exponent = 1, degree = 2
+  while degree < base.bit_width() {
+    root = F64(base).pow(1.0 / F64(degree)).round().to_int() else panic("it's below the base")
+    if root.checked_pow(degree) == base {
+      base = root
+      exponent *= degree
+    } else {
+      degree += if degree == 2 { 1 } else { 2 }  // No square is left, so no even power is.
+    }
+  }
+
+  (Integer.from_int(base), exponent)
+}
+
+fn log10(number: Integer) -> F64 {
+  // Only the top bits fit in a float.
+  dropped = max(number.magnitude.bit_length() - 64, 0)
+  top = number.shr(dropped).to_float() else panic("64 bits fit in a float")
+  top.log10() + F64(dropped) * F64(2).log10()
 }
 
 // Returns about how many terms of series give 1,000 digits, or none if the measure is infinite.

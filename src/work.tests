@@ -67,3 +67,26 @@ test "measures that differ by one part in 10^14 are told apart" (base: Base, oth
     }
   }
 }
+
+test "a power has the same smallest base as its root, and its neighbors aren't taken for it" (
+  base: Base,
+) {
+  (smallest, times) = as_power(Integer.from_int(base))
+  for exponent, power in powers_of(base) {
+    if exponent == 0 { continue }
+    expect smallest.pow(Size(times * exponent)) == Integer.from_int(power)
+    expect as_power(Integer.from_int(power)) == (smallest, times * exponent)
+
+    // Mihailescu showed that 8 and 9 are the only powers that are next to each other.
+    if exponent > 1 and power > 9 {
+      for near in [power - 1, power + 1] { expect as_power(Integer.from_int(near)).1 == 1 }
+    }
+  }
+}
+
+test "the largest powers that fit in an Int are found" {
+  (base, exponent) = each((3_037_000_499, 2), (2_097_151, 3), (6208, 5), (2, 61), (2, 62))
+  expect as_power(Integer.from_int(base).pow(Size(exponent))) == (Integer.from_int(base), exponent)
+}
+
+expect every exponent in 1..=62 { whole_share % exponent == 0 }
