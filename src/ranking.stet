@@ -7,7 +7,12 @@ part proofs/ranking
 
 pub type Count = Int where it >= 1
 
-pub data Ranked { measure: Measure, identity: Identity }
+pub type Ranked { pub readonly measure: Measure, pub readonly identity: Identity }
+  claim identical(@measure, work.measure(@identity.terms))
+
+pub fn Ranked.new(take identity: Identity) -> Ranked {
+  Ranked { measure: work.measure(identity.terms), identity }
+}
 
 // Less work goes first, then fewer terms, and then smaller denominators, from the largest down.
 fn Ranked.goes_before(self, other: Ranked) -> Bool {
@@ -20,15 +25,9 @@ fn tie_break(terms: [Term]) -> (Int, List<Int>) {
   (terms.size, denominators.sorted().reversed())
 }
 
-spec fn are_measured(formulas: [Ranked]) -> Bool {
-  every ranked in formulas {
-    identical(ranked.measure, work.measure(ranked.identity.terms))
-  }
-}
-
-// The formulas go from least work to most, each with its own measure, and none is there twice.
+// The formulas go from least work to most, and none is there twice.
 pub spec fn is_ranked(formulas: [Ranked]) -> Bool {
-  are_measured(formulas) and every later in 0..formulas.size {
+  every later in 0..formulas.size {
     every earlier in 0..later {
       formulas[earlier].measure <= formulas[later].measure
         and formulas[earlier].identity.terms != formulas[later].identity.terms
@@ -39,7 +38,7 @@ pub spec fn is_ranked(formulas: [Ranked]) -> Bool {
 // Offers wait until there are enough to be worth sorting in, since making room for each by itself
 // would move half of a long list.
 pub type Ranking { pub readonly capacity: Count, best: List<Ranked>, waiting: List<Ranked> }
-  claim @best.size <= @capacity and is_ranked(@best) and are_measured(@waiting)
+  claim @best.size <= @capacity and is_ranked(@best)
 
 pub fn Ranking.new(capacity: Count) -> Ranking { Ranking { capacity, best: [], waiting: [] } }
 
@@ -69,20 +68,20 @@ pub spec fn Ranking.accounts_for(self, terms: [Term]) -> Bool {
 }
 
 // Of two formulas with the same denominators, the one that was offered first stays ahead.
-pub fn Ranking.offer(edit self, take identity: Identity) {
+pub fn Ranking.offer(edit self, take offered: Ranked) {
   claim @capacity == old @capacity
   claim every ranked in @held() {
-    ranked.identity == identity
+    ranked.identity == offered.identity
       or any before in (old self).held() { before.identity == ranked.identity }
   }
 
   // Neither this formula nor any earlier one is left out in favor of one that's more work.
-  claim @accounts_for(identity.terms)
+  claim @accounts_for(offered.identity.terms)
   claim every earlier: Identity {
     if (old self).accounts_for(earlier.terms) { @accounts_for(earlier.terms) }
   }
 
-  @waiting.push(Ranked { measure: work.measure(identity.terms), identity })
+  @waiting.push(offered)
   if @waiting.size > @best.size / 4 {
     @best = cheapest(replace(edit @best, []), replace(edit @waiting, []), @capacity)
   }
@@ -104,7 +103,7 @@ pub fn Ranking.into_list(take self) -> List<Ranked> {
 
 // Sorts the offers into a list that's ranked already, and returns the first few.
 fn cheapest(take best: List<Ranked>, take offers: List<Ranked>, capacity: Count) -> List<Ranked> {
-  proved require is_ranked(best) and are_measured(offers)
+  proved require is_ranked(best)
   claim result.size <= capacity and is_ranked(result)
   claim every ranked in result {
     any before in best + offers { before.identity == ranked.identity }
@@ -133,7 +132,7 @@ fn cheapest(take best: List<Ranked>, take offers: List<Ranked>, capacity: Count)
 }
 
 fn first_without_repeats(take sorted: List<Ranked>, count: Count) -> List<Ranked> {
-  proved require are_measured(sorted) and every later in 0..sorted.size {
+  proved require every later in 0..sorted.size {
     every earlier in 0..later { sorted[earlier].measure <= sorted[later].measure }
   }
 

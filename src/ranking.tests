@@ -8,7 +8,7 @@ fn after_offers(capacity: Count, formulas: [Str]) -> Ranking {
   var ranking = Ranking(capacity)
   for formula in formulas {
     :multiple_of_pi(identity) = evaluate(parse_formula(formula).terms) else panic("it's true")
-    ranking.offer(identity)
+    ranking.offer(Ranked(identity))
   }
 
   ranking
@@ -47,7 +47,7 @@ test "a long ranking matches sorting all the offers" (
     // atan(1/n) = atan(1/(n+1)) + atan(1/(n^2+n+1)), which is added to Machin's formula.
     terms = sum_of([(times, n + 5), (-times, n + 6), (-times, (n + 5) * (n + 6) + 1)]) + machin()
     :multiple_of_pi(identity) = evaluate(terms) else panic("it's true")
-    ranking.offer(identity)
+    ranking.offer(Ranked(identity))
     distinct.push_unique(terms)
   }
 
@@ -92,7 +92,7 @@ test "formulas that are the same work are in order, however they're offered" (
     }))
 
     :multiple_of_pi(identity) = evaluate(terms) else panic("it's true")
-    ranking.offer(identity)
+    ranking.offer(Ranked(identity))
     distinct.push_unique(terms)
   }
 

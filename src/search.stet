@@ -57,7 +57,7 @@ pub fn search(numbers: [Smooth], primes: [SplitPrime], max_terms: Count, top: Co
         for ranked in found.formulas {
           invariant ranking.capacity == top and all_draw_on(ranking.held(), pool.numbers, max_terms)
 
-          ranking.offer(ranked.identity)
+          ranking.offer(ranked)
         }
 
         zero_count += found.zero_count
@@ -251,7 +251,7 @@ fn Walk.offer(edit self, take terms: List<Term>) {
       @offer(terms)
     }
     :multiple_of_pi(identity) => {
-      @ranking.offer(identity)
+      @ranking.offer(Ranked(identity))
       @ceiling = min(@ceiling, @ranking.ceiling())
     }
     :zero => @zero_count += 1
