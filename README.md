@@ -82,6 +82,9 @@ than pi/4 away from it. It's proved that only one k can do both. These textbook 
 - pi/4 is atan(1/2) + atan(1/3).
 - The only fractions of pi with a rational tangent are the multiples of pi/4.
 
+Ties are found base by base, so it's also assumed that two measures are exactly equal only through
+denominators that are powers of the same number.
+
 ### Proved, for every call that returns
 
 | What's proved | Where it stops |
@@ -91,13 +94,14 @@ than pi/4 away from it. It's proved that only one k can do both. These textbook 
 | Each n+i is the product of the factors that are found for it. | That they're primes, and printing them, are only tested. |
 | The bounds that a wrong formula's error comes from hold that error. Its exact sum is a multiple of pi/4 that's near it, plus the angle that remains. | Turning the bounds into four digits and "too large" or "too small", and writing that angle as an arctangent, are only tested. |
 | Every discovered formula is true, full turns included, and its multiple of pi is positive. | Laying out the table is only tested. |
-| The sieve finds all the n in the range for which n^2+1 has only 2 and the chosen primes, and no others. | Reading `--primes`, finding each prime's complex factors, and the powers that the sieve gives each number are only tested. |
-| `discover` keeps to `--from`, `--to`, the chosen primes, `--terms` and `--top`. It lists formulas from the lowest measure to the highest, and never the same terms twice. | That the measure is Lehmer's is only tested, and so is that no formula comes again in another order or as a multiple. |
-| A ranking never drops a formula that it was offered in favor of one with a higher measure. | That the search finds and offers every formula that belongs in the list is only tested, and so is the order of ties. |
+| The sieve finds all the n in the range for which n^2+1 has only 2 and the chosen primes, and no others. | Reading and joining the lists of `--primes`, finding each prime's complex factors, and the powers that the sieve gives each number are only tested. |
+| `discover` keeps to `--from`, `--to`, the chosen primes, `--terms` and `--top`. It lists formulas from the lowest measure to the highest, and never the same terms twice. Those with the same measure, as it's computed, go by their count of terms and then by their denominators, from the largest down. | That the computed measure is Lehmer's is only tested. So is that exactly equal measures compute alike, that one part in 10^14 tells two apart, and that no formula comes again in another order or as a multiple. |
+| A ranking never drops a formula that it was offered in favor of one that comes later in that order. | That the search finds and offers every formula that belongs in the list is only tested. |
 
 The search is compared with trying every subset, with a search that prunes nothing for its work, and
-with published formulas. That a command ends, and doesn't crash, is only tested. So is that a long
-list of formulas, or a long sum's answer, takes time roughly in proportion to its length.
+with published formulas. The order of ties is compared with a model that finds them in whole numbers.
+That a command ends, and doesn't crash, is only tested. So is that a long list of formulas, or a long
+sum's answer, takes time roughly in proportion to its length.
 
 ### Checked on every call
 

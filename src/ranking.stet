@@ -7,7 +7,9 @@ part proofs/ranking
 
 pub type Count = Int where it >= 1
 
+// The measure only finds ties among denominators that fit in an Int, as all the sieve's do.
 pub type Ranked { pub readonly measure: Measure, pub readonly identity: Identity }
+  where identity.terms.all(term => term.denominator.to_int() is not none)
   claim identical(@measure, work.measure(@identity.terms))
 
 pub fn Ranked.new(take identity: Identity) -> Ranked {
@@ -15,21 +17,38 @@ pub fn Ranked.new(take identity: Identity) -> Ranked {
 }
 
 // Less work goes first, then fewer terms, and then smaller denominators, from the largest down.
+spec fn is_ahead(a: Ranked, b: Ranked) -> Bool {
+  if a.measure != b.measure { return a.measure < b.measure }
+  if a.identity.terms.size != b.identity.terms.size {
+    return a.identity.terms.size < b.identity.terms.size
+  }
+
+  largest_first(a) < largest_first(b)
+}
+
 fn Ranked.goes_before(self, other: Ranked) -> Bool {
+  claim never panics
+  claim result == is_ahead(self, other)
+
   if @measure != other.measure { return @measure < other.measure }
-  tie_break(@identity.terms) < tie_break(other.identity.terms)
+  (@identity.terms.size, largest_first(self)) < (other.identity.terms.size, largest_first(other))
 }
 
-fn tie_break(terms: [Term]) -> (Int, List<Int>) {
-  denominators = terms.map(term => term.denominator.to_int() else panic("it came from the sieve"))
-  (terms.size, denominators.sorted().reversed())
+fn largest_first(ranked: Ranked) -> List<Int> {
+  claim never panics
+  claim is_permutation(result, ranked.identity.terms.map(term => term.denominator.value()))
+  claim every at in 1..result.size { result[at - 1] >= result[at] }
+
+  denominators = ranked.identity.terms.map(term => term.denominator.to_int() else panic("it fits"))
+  denominators.sorted().reversed()
 }
 
-// The formulas go from least work to most, and none is there twice.
+// The formulas go from least work to most, with ties in their order, and none is there twice.
 pub spec fn is_ranked(formulas: [Ranked]) -> Bool {
   every later in 0..formulas.size {
     every earlier in 0..later {
       formulas[earlier].measure <= formulas[later].measure
+        and not is_ahead(formulas[later], formulas[earlier])
         and formulas[earlier].identity.terms != formulas[later].identity.terms
     }
   }
@@ -56,15 +75,14 @@ spec fn lists(formulas: [Ranked], terms: [Term]) -> Bool {
   any ranked in formulas { ranked.identity.terms == terms }
 }
 
-// The formula is listed, or else the list is full of formulas that are no more work.
-pub spec fn is_placed(terms: [Term], formulas: [Ranked], capacity: Int) -> Bool {
-  lists(formulas, terms)
-    or (formulas.size == capacity
-      and every ranked in formulas { ranked.measure <= work.measure(terms) })
+// The formula is listed, or else the list is full of formulas that it isn't ahead of.
+pub spec fn is_placed(offered: Ranked, formulas: [Ranked], capacity: Int) -> Bool {
+  lists(formulas, offered.identity.terms)
+    or (formulas.size == capacity and every ranked in formulas { not is_ahead(offered, ranked) })
 }
 
-pub spec fn Ranking.accounts_for(self, terms: [Term]) -> Bool {
-  is_placed(terms, @best, @capacity) or lists(@waiting, terms)
+pub spec fn Ranking.accounts_for(self, offered: Ranked) -> Bool {
+  is_placed(offered, @best, @capacity) or lists(@waiting, offered.identity.terms)
 }
 
 // Of two formulas with the same denominators, the one that was offered first stays ahead.
@@ -75,10 +93,10 @@ pub fn Ranking.offer(edit self, take offered: Ranked) {
       or any before in (old self).held() { before.identity == ranked.identity }
   }
 
-  // Neither this formula nor any earlier one is left out in favor of one that's more work.
-  claim @accounts_for(offered.identity.terms)
-  claim every earlier: Identity {
-    if (old self).accounts_for(earlier.terms) { @accounts_for(earlier.terms) }
+  // Neither this formula nor any earlier one is left out in favor of one that it's ahead of.
+  claim @accounts_for(offered)
+  claim every earlier: Ranked {
+    if (old self).accounts_for(earlier) { @accounts_for(earlier) }
   }
 
   @waiting.push(offered)
@@ -94,8 +112,8 @@ pub fn Ranking.into_list(take self) -> List<Ranked> {
     any before in @held() { before.identity == ranked.identity }
   }
 
-  claim every offered: Identity {
-    if @accounts_for(offered.terms) { is_placed(offered.terms, result, @capacity) }
+  claim every offered: Ranked {
+    if @accounts_for(offered) { is_placed(offered, result, @capacity) }
   }
 
   cheapest(take @best, take @waiting, @capacity)
@@ -109,9 +127,9 @@ fn cheapest(take best: List<Ranked>, take offers: List<Ranked>, capacity: Count)
     any before in best + offers { before.identity == ranked.identity }
   }
 
-  claim every offered: Identity {
-    if is_placed(offered.terms, best, capacity) or lists(offers, offered.terms) {
-      is_placed(offered.terms, result, capacity)
+  claim every offered: Ranked {
+    if is_placed(offered, best, capacity) or lists(offers, offered.identity.terms) {
+      is_placed(offered, result, capacity)
     }
   }
 
@@ -119,13 +137,15 @@ fn cheapest(take best: List<Ranked>, take offers: List<Ranked>, capacity: Count)
   spec added = offers
   var all = best
   all.append(offers)
+  proof is_an_order()
+  prove is_strict_weak_order(all, (a, b) => is_ahead(a, b))
   all.sort_with((a, b) => a.goes_before(b))
   kept = first_without_repeats(all, capacity)
-  prove every ranked in added { is_placed(ranked.identity.terms, kept, capacity) }
-  prove every offered: Identity {
-    if is_placed(offered.terms, before, capacity) { is_placed(offered.terms, kept, capacity) }
+  prove every ranked in added { is_placed(ranked, kept, capacity) }
+  prove every offered: Ranked {
+    if is_placed(offered, before, capacity) { is_placed(offered, kept, capacity) }
   } by {
-    stays_placed(offered.terms, before, kept, capacity)
+    stays_placed(offered, before, kept, capacity)
   }
 
   kept
@@ -133,7 +153,7 @@ fn cheapest(take best: List<Ranked>, take offers: List<Ranked>, capacity: Count)
 
 fn first_without_repeats(take sorted: List<Ranked>, count: Count) -> List<Ranked> {
   proved require every later in 0..sorted.size {
-    every earlier in 0..later { sorted[earlier].measure <= sorted[later].measure }
+    every earlier in 0..later { not is_ahead(sorted[later], sorted[earlier]) }
   }
 
   claim result.size <= count and is_ranked(result)
@@ -141,14 +161,14 @@ fn first_without_repeats(take sorted: List<Ranked>, count: Count) -> List<Ranked
     any before in sorted { before.identity == ranked.identity }
   }
 
-  claim every ranked in sorted { is_placed(ranked.identity.terms, result, count) }
+  claim every ranked in sorted { is_placed(ranked, result, count) }
 
   spec all = sorted
   var kept = List<Ranked>()
   for at, next in take sorted {
     invariant kept.size <= count and is_ranked(kept)
     invariant every ranked in kept {
-      every rest in all[at..] { ranked.measure <= rest.measure }
+      every rest in all[at..] { not is_ahead(rest, ranked) }
     }
 
     if kept.size == count { break }
