@@ -1,11 +1,7 @@
 # Notes
 
 ## Open questions about the spec
-- **Does a formula have to give exactly a quarter of pi?** Some combinations with no common factor
-  give pi/2 or 5pi/4. They compute pi just as well, so they're offered, with their true left side.
-- **What is "the work needed to compute digits"?** Taken as Lehmer's measure, the sum of
-  1/log10(n) over the denominators, which is what the literature ranks by.
-- **How small is a "small prime"?** Taken as at most 1,000,000.
+There are none.
 
 ## Rules that must always hold
 1. A formula that's offered or confirmed is exactly true, full turns included.
@@ -19,6 +15,10 @@
    and so on. The same order decides which of them `--top` cuts off.
 
 ## Other rules
+- A formula may give any positive multiple of pi/4, such as pi/2 or 5pi/4, and is shown with its true
+  left side.
+- The work is Lehmer's measure, the sum of 1/log10(n) over the denominators.
+- A chosen prime is at most 1,000,000.
 - Only minimal formulas are listed, from which no denominator can be left out. Their coefficients
   have no common factor, their terms go from the smallest denominator up, and their multiple of pi
   is positive.
