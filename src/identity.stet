@@ -45,6 +45,7 @@ pub fn evaluate(terms: [Term]) -> Value {
   prove every eighth in 0..8 {
     whole_product(terms).lies_at(eighth) == product.value().lies_at(eighth)
   } by {
+    // The whole product is a positive multiple of the reduced one.
     complex.multiples_lie_together(whole_product(terms), product.value(), eighth)
   }
 

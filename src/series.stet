@@ -39,6 +39,8 @@ pub proof fn intervals_add(a: Interval, x: Fraction, b: Interval, y: Fraction) {
 
   // Both bounds are put over the common denominator.
   prove a.low * x.bottom * y.bottom <= x.top * a.unit * y.bottom <= a.high * x.bottom * y.bottom
+
+  // So are those of the other interval.
   prove b.low * y.bottom * x.bottom <= y.top * b.unit * x.bottom <= b.high * y.bottom * x.bottom
 }
 
@@ -48,8 +50,10 @@ pub proof fn intervals_scale(a: Interval, x: Fraction, factor: Int) {
 
   (low, scaled, high) = (a.low * x.bottom, x.top * a.unit, a.high * x.bottom)
 
-  // A negative factor swaps the ends.
+  // A positive factor keeps the ends in order.
   prove if factor >= 0 { low * factor <= scaled * factor <= high * factor }
+
+  // A negative factor swaps them.
   prove if factor < 0 { high * factor <= scaled * factor <= low * factor }
 }
 

@@ -93,6 +93,8 @@ proof fn step_back(start: Fraction, out: Fraction, back: Fraction, within: Inter
   end = middle.plus(back)
   (near, far) = (out.bottom * out.bottom, back.bottom - out.bottom)
   prove end.top == near * start.top + far * middle.top
+
+  // The bottom is mixed with the same weights as the top.
   prove end.bottom == near * start.bottom + far * middle.bottom
 
   // Each of the two is within the interval, and neither weight is negative.
