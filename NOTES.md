@@ -13,6 +13,9 @@ There are none.
 7. Formulas that are exactly the same work are in this order, whatever the rounding: the one with
    fewer terms first, then the one whose largest denominator is smaller, then its second largest,
    and so on. The same order decides which of them `--top` cuts off.
+8. Every digit that's printed is a true digit of pi, whatever the formula, and however many nines or
+   zeros follow the last place.
+9. No digit ever comes from a formula that isn't exactly true.
 
 ## Other rules
 - A formula may give any positive multiple of pi/4, such as pi/2 or 5pi/4, and is shown with its true
@@ -36,3 +39,7 @@ There are none.
 - `verify` splits off every prime up to 30,000. Larger ones may be shown multiplied together, where
   every term has them in the same proportion.
 - If a wrong formula's product is too large to work out, its error is given only to four digits.
+- `digits` uses its default formula only if no argument follows PLACES. An empty one is refused, as
+  in `verify`.
+- `digits` refuses atan(1/1) at any count of places, even 0, unless its coefficients add up to zero.
+  A wrong formula that has it gets the answer of `verify`.
