@@ -60,3 +60,25 @@ fn log10(number: Integer) -> F64 {
 
 // Returns about how many terms of series give 1,000 digits, or none if the measure is infinite.
 pub fn series_terms(measure: F64) -> Int? { (measure * 500.0).round().to_int() }
+
+// Returns how many terms of the series for atan(1/n) are at least 1/limit. Those are the odd j for
+// which j n^j is at most the limit.
+pub fn terms_down_to(n: Integer, limit: Integer) -> Size {
+  require n.compare(Integer.from_int(1)) > 0
+
+  // Floats only say where to start looking, and whole numbers decide.
+  var count = guessed_terms(n, limit)
+  while count > 0 and term_divisor(n, count - 1).compare(limit) > 0 { count -= 1 }
+  while term_divisor(n, count).compare(limit) <= 0 { count += 1 }
+  count
+}
+
+fn term_divisor(n: Integer, index: Size) -> Integer { n.pow(2 * index + 1).mul_int(2 * index + 1) }
+
+// Solves j n^j = limit roughly, by taking for the first j what n^j = limit would give.
+fn guessed_terms(n: Integer, limit: Integer) -> Size {
+  if limit.compare(n) < 0 { return 0 }
+  (digits, digits_per_power) = (log10(limit), log10(n))
+  last_odd = (digits - (digits / digits_per_power).log10()) / digits_per_power
+  ((last_odd + 1.0) / 2.0).to_int() else panic("it's below the limit's count of bits")
+}

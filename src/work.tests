@@ -90,3 +90,16 @@ test "the largest powers that fit in an Int are found" {
 }
 
 expect every exponent in 1..=62 { whole_share % exponent == 0 }
+
+expect terms_down_to(Integer.from_int(5), Integer.from_int(0)) == 0
+
+test "a term that's exactly at the limit counts, and one that's just past it doesn't" {
+  n = Integer.from_int(each(2, 3, 10, 239, Int.max_value())).pow(each(1, 20))
+  var power = copy n
+  for count in 0..100 {
+    divisor = power.mul_int(2 * count + 1)
+    expect terms_down_to(n, divisor.sub_int(1)) == count
+    expect terms_down_to(n, divisor) == count + 1
+    power = power.mul(n).mul(n)
+  }
+}
