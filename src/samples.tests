@@ -1,4 +1,5 @@
 // Formulas and generated values that several modules' tests share.
+import big { Integer }
 import ./terms { Term }
 
 // Each pair is a coefficient and a denominator.
@@ -14,4 +15,18 @@ pub type SmallSum = List<SmallTerm> where it.size <= 8
 
 pub fn terms_of(sum: SmallSum) -> List<Term> {
   sum.map(term => Term(term.coefficient, term.denominator))
+}
+
+// Returns atan(1/n) * 2^bits, a little too low. It uses Euler's series, in which no term is
+// subtracted, and atan(1/1) is no special case.
+pub fn eulers_arctangent(n: Integer, bits: Size) -> Integer {
+  norm = n.mul(n).add_int(1)
+  var term = n.shl(bits).div_rounded(norm, :down), sum = Integer.from_int(0), index = 0
+  while term is some(next) and not next.is_zero() {
+    sum = sum.add(next)
+    index += 1
+    term = next.mul_int(2 * index).div_rounded(norm.mul_int(2 * index + 1), :down)
+  }
+
+  sum
 }

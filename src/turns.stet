@@ -33,7 +33,7 @@ fn Bounds.times(self, factor: Integer) -> Bounds {
   }
 }
 
-fn floor_div(dividend: Integer, divisor: Integer) -> Integer {
+pub fn floor_div(dividend: Integer, divisor: Integer) -> Integer {
   claim if dividend.value() >= 0 and divisor.value() > 0 {
     result.value() == dividend.value() / divisor.value()
   }

@@ -1,5 +1,5 @@
 import math { pi }
-import ./samples { SmallSum, machin, sum_of, terms_of }
+import ./samples { SmallSum, eulers_arctangent, machin, sum_of, terms_of }
 
 fn bounds(low: Int, high: Int) -> Bounds {
   Bounds { low: Integer.from_int(low), high: Integer.from_int(high) }
@@ -19,20 +19,6 @@ test "the bounds on pi/4 hold its known bits, tightly, at every precision" {
     expect quarter_pi.low.compare(rounded_down) <= 0 and rounded_down.compare(quarter_pi.high) < 0
     expect quarter_pi.high.sub(quarter_pi.low).to_int() is some(width) and width <= 2 * bits + 6
   }
-}
-
-// Returns atan(1/n) * 2^bits, a little too low. It uses Euler's series, in which no term is
-// subtracted, and atan(1/1) is no special case.
-fn eulers_arctangent(n: Integer, bits: Size) -> Integer {
-  norm = n.mul(n).add_int(1)
-  var term = n.shl(bits).div_rounded(norm, :down), sum = Integer.from_int(0), index = 0
-  while term is some(next) and not next.is_zero() {
-    sum = sum.add(next)
-    index += 1
-    term = next.mul_int(2 * index).div_rounded(norm.mul_int(2 * index + 1), :down)
-  }
-
-  sum
 }
 
 test "the bounds on an angle hold Euler's series for it, tightly, far past a float's bits" {

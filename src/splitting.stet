@@ -1,0 +1,48 @@
+// Bounds an arctangent to millions of bits, by binary splitting. Its series is added up by halves
+// as one exact fraction, so the numbers that are multiplied are of about the same size, and there's
+// just one division. Going term by term would take time in proportion to the square of the bits.
+import big { Integer }
+import ./turns { Bounds, floor_div }
+import ./work { terms_down_to }
+
+// A run of terms of the series for atan(1/n), which add up to top / bottom once they're multiplied
+// by n^(j-2), where j is the first one's odd number. `odds` is the product of their odd numbers,
+// and the bottom is that times an n^2 for each term.
+data Run { top: Integer, bottom: Integer, odds: Integer }
+
+fn Run.followed_by(self, next: Run) -> Run {
+  Run {
+    top: @top.mul(next.bottom).add(@odds.mul(next.top)),
+    bottom: @bottom.mul(next.bottom),
+    odds: @odds.mul(next.odds),
+  }
+}
+
+// Adds up the terms from `start` to just before `end`, where `square` is n^2.
+fn sum_run(square: Integer, start: Size, end: Size) -> Run {
+  require start < end
+
+  if end - start == 1 {
+    odd = 2 * start + 1
+    top = Integer.from_int(if start % 2 == 0 { 1 } else { -1 })
+    return Run { top, bottom: square.mul_int(odd), odds: Integer.from_int(odd) }
+  }
+
+  middle = (start + end) / 2
+  sum_run(square, start, middle).followed_by(sum_run(square, middle, end))
+}
+
+// Rounding the sum down loses less than one unit. The terms that are left out add up to less than
+// the first of them, which is below one unit too.
+pub fn arctangent_bounds(n: Integer, bits: Size) -> Bounds {
+  require n.compare(Integer.from_int(1)) > 0
+
+  count = terms_down_to(n, Integer.from_int(1).shl(bits))
+  var sum = Integer.from_int(0)
+  if count > 0 {
+    run = sum_run(n.mul(n), 0, count)
+    sum = floor_div(run.top.mul(n).shl(bits), run.bottom)
+  }
+
+  Bounds { low: sum.sub_int(2), high: sum.add_int(2) }
+}
