@@ -4,7 +4,7 @@ import big { Integer }
 import ./complex
 import ./product { reduced_product, whole_product }
 import ./series { is_near }
-import ./terms { Term }
+import ./terms { Term, coefficient_totals }
 import ./turns { count_quarters }
 
 // The sum is exactly `quarters` times pi/4. The product says so apart from full turns, and the
@@ -54,6 +54,19 @@ pub fn evaluate(terms: [Term]) -> Value {
   if split_turns(quarters).eighths != eighth { panic("the product and the bounds disagree") }
   if quarters.is_zero() { return :zero }
   :multiple_of_pi(Identity { terms: copy terms, quarters })
+}
+
+// Returns the same sum with one term for each denominator, from the smallest up, and with none for
+// those whose coefficients add up to zero. Like any Identity, it's verified.
+pub fn Identity.collected(self) -> Identity {
+  var terms = List<Term>()
+  for denominator, coefficient in coefficient_totals(@terms) {
+    if not coefficient.is_zero() { terms.push(Term { coefficient, denominator }) }
+  }
+
+  terms.sort_with((a, b) => a.denominator.compare(b.denominator) < 0)
+  if evaluate(terms) is :multiple_of_pi(same) and same.quarters == @quarters { return same }
+  panic("collecting the terms changed their sum")
 }
 
 pub data Turns { full: Integer, eighths: Int }

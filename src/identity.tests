@@ -49,3 +49,13 @@ test "a multiple that's found agrees with floats" (sum: SmallSum) {
     expect (angle - F64(quarters) * pi / 4.0).abs() < 1e-12
   }
 }
+
+test "collecting leaves what's left of each arctangent, from the smallest denominator up" (
+  dropped: SmallSum,
+) {
+  taken_away = sum_of(dropped.map(term => (-term.coefficient, term.denominator)))
+  terms = sum_of([(1, 239), (-1, 5)]) + terms_of(dropped) + sum_of([(-3, 5), (0, 7)]) + taken_away
+  :multiple_of_pi(identity) = evaluate(terms) else panic("it's Machin's, negated")
+  expect identity.collected().terms == sum_of([(-4, 5), (1, 239)])
+  expect identity.collected().quarters.to_int() == -1
+}

@@ -28,3 +28,14 @@ pub fn Term.signed_number(self) -> Gaussian {
 pub spec fn Term.signed_value(self) -> Complex {
   Complex { x: @denominator.value(), y: if @coefficient.value() < 0 { -1 } else { 1 } }
 }
+
+// Adds up the coefficients of each denominator.
+pub fn coefficient_totals(terms: [Term]) -> Map<Integer, Integer> {
+  var totals = Map<Integer, Integer>()
+  for term in terms {
+    edit total = totals.get_or_insert(term.denominator, Integer.from_int(0))
+    total = total.add(term.coefficient)
+  }
+
+  totals
+}

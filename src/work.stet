@@ -2,7 +2,7 @@
 // atan(1/n) gives 2 log10(n) more digits, so that series costs in proportion to 1/log10(n).
 import big { Integer }
 import math
-import ./terms { Term }
+import ./terms { Term, coefficient_totals }
 
 // This rules out NaN, which has no place in any order.
 pub type Measure = F64 where it >= 0.0
@@ -17,14 +17,8 @@ const whole_share: i128 = 591_133_442_051_411_133_755_680_800
 // The series for b^k is 1/k of the work of the one for b, so those shares are added up as whole
 // numbers for each base, and then the bases in a way that doesn't depend on their order.
 pub fn measure(terms: [Term]) -> Measure {
-  var totals = Map<Integer, Integer>()
-  for term in terms {
-    edit total = totals.get_or_insert(term.denominator, Integer.from_int(0))
-    total = total.add(term.coefficient)
-  }
-
   var shares = Map<Integer, i128>()
-  for denominator, total in totals {
+  for denominator, total in coefficient_totals(terms) {
     if total.is_zero() { continue }
     (base, exponent) = as_power(denominator)
     shares.get_or_insert(base, 0) += whole_share / exponent
