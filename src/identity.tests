@@ -1,5 +1,5 @@
 import math { pi }
-import ./samples { SmallSum, sum_of, terms_of }
+import ./samples { SmallSum, identity_of, sum_of, terms_of }
 
 // Returns the multiple of pi/4 that the sum is, if it's one.
 fn quarters_in(terms: [Term]) -> Int? {
@@ -55,7 +55,6 @@ test "collecting leaves what's left of each arctangent, from the smallest denomi
 ) {
   taken_away = sum_of(dropped.map(term => (-term.coefficient, term.denominator)))
   terms = sum_of([(1, 239), (-1, 5)]) + terms_of(dropped) + sum_of([(-3, 5), (0, 7)]) + taken_away
-  :multiple_of_pi(identity) = evaluate(terms) else panic("it's Machin's, negated")
-  expect identity.collected().terms == sum_of([(-4, 5), (1, 239)])
-  expect identity.collected().quarters.to_int() == -1
+  collected = identity_of(terms).collected()
+  expect collected.terms == sum_of([(-4, 5), (1, 239)]) and collected.quarters.to_int() == -1
 }

@@ -17,13 +17,13 @@ pub spec fn Bounds.at(self, bits: Int) -> Interval {
   Interval { low: @low.value(), high: @high.value(), unit: power(2, bits) }
 }
 
-fn Bounds.add(self, other: Bounds) -> Bounds {
+pub fn Bounds.add(self, other: Bounds) -> Bounds {
   claim every bits: Size { result.at(bits) == @at(bits).plus(other.at(bits)) }
 
   Bounds { low: @low.add(other.low), high: @high.add(other.high) }
 }
 
-fn Bounds.times(self, factor: Integer) -> Bounds {
+pub fn Bounds.times(self, factor: Integer) -> Bounds {
   claim every bits: Size { result.at(bits) == @at(bits).times(factor.value()) }
 
   if factor.negative {
