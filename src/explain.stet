@@ -32,13 +32,13 @@ pub fn explain(formula: Formula, verdict: Verdict) -> Text {
   text
 }
 
-fn section(title: Str, lines: [Text]) -> Text {
+pub fn section(title: Str, lines: [Text]) -> Text {
   if lines.is_empty() { "" } else { "\n{title}\n  {lines.join("\n  ")}\n" }
 }
 
 fn headline(formula: Formula, verdict: Verdict, ledger: Ledger) -> Text {
   match verdict {
-    :confirmed(_) => "Confirmed: {formula}"
+    :confirmed(_) => confirmation(formula)
     :wrong_multiple(identity) => "Wrong: {formula}\n{wrong_multiple(formula.claimed, identity)}"
     :adds_up_to_zero => "Not a formula for pi: {formula}\nThe terms add up to exactly zero."
     :uncanceled => {
@@ -47,6 +47,8 @@ fn headline(formula: Formula, verdict: Verdict, ledger: Ledger) -> Text {
     }
   }
 }
+
+pub fn confirmation(formula: Formula) -> Text { "Confirmed: {formula}" }
 
 fn wrong_multiple(claimed: PiFraction, identity: Identity) -> Text {
   actual = PiFraction.of_quarters(identity.quarters)

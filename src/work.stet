@@ -3,6 +3,7 @@
 import big { Integer }
 import math
 import ./terms { Term, coefficient_totals }
+import ./turns { floor_div }
 
 // This rules out NaN, which has no place in any order.
 pub type Measure = F64 where it >= 0.0
@@ -52,8 +53,19 @@ fn log10(number: Integer) -> F64 {
   top.log10() + F64(dropped) * F64(2).log10()
 }
 
-// Returns about how many terms of series give 1,000 digits, or none if the measure is infinite.
-pub fn series_terms(measure: F64) -> Int? { (measure * 500.0).round().to_int() }
+// Returns about how many terms of series give that many digits, or none if the measure is infinite.
+pub fn series_terms(measure: F64, digits: Size = 1000) -> Int? {
+  (measure * F64(digits) / 2.0).round().to_int()
+}
+
+// Returns how many terms of one series add at least 1/scale to pi, or take that much away, in a
+// formula for quarters * pi/4.
+pub fn terms_reaching(term: Term, quarters: Integer, scale: Integer) -> Size {
+  require term.denominator.compare(Integer.from_int(1)) > 0
+
+  limit = floor_div(term.coefficient.abs().mul_int(4).mul(scale), quarters.abs())
+  terms_down_to(term.denominator, limit)
+}
 
 // Returns how many terms of the series for atan(1/n) are at least 1/limit. Those are the odd j for
 // which j n^j is at most the limit.

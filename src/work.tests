@@ -7,6 +7,7 @@ expect measure(sum_of([(12, 18), (8, 57), (-5, 239)])).to_fixed(4) == "1.7866"
 
 expect measure(sum_of([(2, 5), (2, 5), (0, 7), (-1, 239)])) == measure(machin())
 expect series_terms(measure(machin())) == 926
+expect series_terms(measure(machin()), 10_000_000) == 9_255_638
 expect series_terms(measure(sum_of([(1, 1)]))) is none
 
 test "a denominator too large for a float has a measure" {
@@ -103,3 +104,7 @@ test "a term that's exactly at the limit counts, and one that's just past it doe
     power = power.mul(n).mul(n)
   }
 }
+
+// With c/f = 15/4, the second term of atan(1/5) is exactly 1/100.
+expect terms_reaching(Term(-15, 5), Integer.from_int(16), Integer.from_int(100)) == 2
+expect terms_reaching(Term(15, 5), Integer.from_int(-17), Integer.from_int(100)) == 1
