@@ -1,7 +1,11 @@
 // The command line. This is the only module that prints.
 import cli
 import io
+import scan
 import system
+import unix { Stderr }
+import ./digit_listing { full_listing, plain_listing }
+import ./digits { Places, are_all_fast, pi_digits }
 import ./explain { explain }
 import ./listing { Survey }
 import ./parse { parse_formula }
@@ -12,9 +16,10 @@ import ./sieve { Denominator, factors_over, norms }
 
 // Discovers and verifies exact formulas for pi from arctangents of unit fractions.
 type Command =
-  | discover(Discover)      // find the formulas that need the least work
-  | factor(Factor)          // list the numbers n+i that factor over the primes
+  | discover(Discover)  // find the formulas that need the least work
+  | factor(Factor)  // list the numbers n+i that factor over the primes
   | verify(formula: Words)  // confirm a formula, such as "pi/4 = 4 atan(1/5) - atan(1/239)"
+  | digits(places: Places, formula: List<cli.AnyText>, Digits)  // compute pi from a formula
 
 data Discover {
   from: Denominator = 2,            // the first denominator
@@ -30,12 +35,18 @@ data Factor {
   primes: List<Text> = ["2..100"],  // primes and ranges, such as 5,13,29..61 (2..100 by default)
 } where from <= to, "--from is above --to"
 
+data Digits {
+  plain: Bool,  // print only the digits, on one line
+}
+
 Command is cli.Cli
 Discover is cli.Cli { primes as "--primes LIST" }
 Factor is cli.Cli { primes as "--primes LIST" }
 
 // A formula may start with a minus sign, and may come as several arguments.
 type Words = List<cli.AnyText> where it.size > 0
+
+const default_formula = "pi/4 = 44 atan(1/57) + 7 atan(1/239) - 12 atan(1/682) + 24 atan(1/12943)"
 
 const success: u8 = 0
 const no_formula: u8 = 1
@@ -47,9 +58,14 @@ fn main() -> u8 {
   match command {
     :discover(options) => discover(options)
     :factor(options) => factor(options)
-    :verify(words) => verify(words.map(word => word.text()).join(" "))
+    :verify(words) => verify(joined(words))
+    :digits(places, words, options) => {
+      print_digits(if words.is_empty() { default_formula } else { joined(words) }, places, options)
+    }
   }
 }
+
+fn joined(words: [cli.AnyText]) -> Text { words.map(word => word.text()).join(" ") }
 
 spec fn keeps_to(formulas: [Ranked], options: Discover, primes: PrimeChoice) -> Bool {
   formulas.size <= options.top and is_ranked(formulas) and every ranked in formulas {
@@ -93,14 +109,35 @@ fn verify(text: Str) -> u8 {
 
   claim if result == success { last parse_formula(_) returned formula and formula.is_true() }
 
-  formula = parse_formula(text) catch e {
-    line = text.lines().get(e.line - 1) else ""
-    io.print_error("machin: {e.message}\n  {line}\n  {"^".pad_start(e.column)}")
-    return bad_usage
-  }
-
+  formula = parse_formula(text) catch e { return point_at(text, e) }
   verdict = formula.judge()
   print(explain(formula, verdict), if verdict is :confirmed(_) { success } else { no_formula })
+}
+
+fn print_digits(text: Str, places: Places, options: Digits) -> u8 {
+  formula = parse_formula(text) catch e { return point_at(text, e) }
+  verdict = formula.judge()
+  :confirmed(written) = verdict else {
+    answer = explain(formula, verdict)
+    if not options.plain { return print(answer, no_formula) }
+    return if Stderr.write(answer) is :done { no_formula } else { lost_output }
+  }
+
+  identity = written.collected()
+  if not are_all_fast(identity.terms) {
+    return refuse("the formula is true, but the series for atan(1/1) is too slow to use")
+  }
+
+  digits = pi_digits(identity, places)
+  if options.plain { return print(plain_listing(digits), success) }
+  print(full_listing(formula, identity, places, digits), success)
+}
+
+// Refuses a formula that can't be read.
+fn point_at(text: Str, mistake: scan.ParseError) -> u8 {
+  line = text.lines().get(mistake.line - 1) else ""
+  io.print_error("machin: {mistake.message}\n  {line}\n  {"^".pad_start(mistake.column)}")
+  bad_usage
 }
 
 // Returns the exit code, unless the text couldn't be written.
