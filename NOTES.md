@@ -43,3 +43,5 @@ There are none.
   in `verify`.
 - `digits` refuses atan(1/1) at any count of places, even 0, unless its coefficients add up to zero.
   A wrong formula that has it gets the answer of `verify`.
+- With `--plain`, the answer to a wrong formula counts as output, so the exit code is 3 if it can't be
+  written to standard error.

@@ -40,6 +40,10 @@ expect_text err 'expected a whole number above 0'
 if [ -w /dev/full ]; then
   expect_exit 3 sh -c '"$PROGRAM" verify "4[5] - [239]" > /dev/full'
   expect_text err 'the output is incomplete'
+  expect_exit 3 sh -c '"$PROGRAM" digits 100 > /dev/full'
+  expect_exit 3 sh -c '"$PROGRAM" digits --plain 100 > /dev/full'
+  expect_exit 3 sh -c '"$PROGRAM" digits 100 "4[5]" > /dev/full'
+  expect_exit 3 sh -c '"$PROGRAM" digits --plain 100 "4[5]" 2> /dev/full'
 fi
 
 # Euler's sum of atan(1/(n^2+n+1)) gives pi/4 at any length. This takes a few seconds.
