@@ -1,9 +1,12 @@
 // The work of computing digits with a formula, by Lehmer's measure. Each term of the series for
 // atan(1/n) gives 2 log10(n) more digits, so that series costs in proportion to 1/log10(n).
-import big { Integer }
+import big { Integer, power }
 import math
+import ./series { Length, series_term }
 import ./terms { Term, coefficient_totals }
 import ./turns { floor_div }
+
+part proofs/work
 
 // This rules out NaN, which has no place in any order.
 pub type Measure = F64 where it >= 0.0
@@ -63,7 +66,24 @@ pub fn series_terms(measure: F64, digits: Size = 1000) -> Int? {
 pub fn terms_reaching(term: Term, quarters: Integer, scale: Integer) -> Size {
   require term.denominator.compare(Integer.from_int(1)) > 0
 
+  // The terms that are counted are just those with |c/f| / (j n^j) >= 1/scale, where f is
+  // quarters/4.
+  claim every index: Length {
+    if index.count >= 0 and quarters.value() != 0 and scale.value() > 0 {
+      j = 2 * index.count + 1
+      (index.count < result)
+        == (4 * term.coefficient.value().abs() * scale.value()
+          >= quarters.value().abs() * (j * power(term.denominator.value(), j)))
+    }
+  }
+
   limit = floor_div(term.coefficient.abs().mul_int(4).mul(scale), quarters.abs())
+  proof rounding_keeps_whole_numbers(
+    term.denominator.value(),
+    4 * term.coefficient.value().abs() * scale.value(),
+    quarters.value().abs(),
+  )
+
   terms_down_to(term.denominator, limit)
 }
 
@@ -71,15 +91,30 @@ pub fn terms_reaching(term: Term, quarters: Integer, scale: Integer) -> Size {
 // which j n^j is at most the limit.
 pub fn terms_down_to(n: Integer, limit: Integer) -> Size {
   require n.compare(Integer.from_int(1)) > 0
+  claim every index: Length {
+    if index.count >= 0 {
+      (index.count < result) == (series_term(n.value(), index.count).bottom <= limit.value())
+    }
+  }
 
   // Floats only say where to start looking, and whole numbers decide.
   var count = guessed_terms(n, limit)
   while count > 0 and term_divisor(n, count - 1).compare(limit) > 0 { count -= 1 }
-  while term_divisor(n, count).compare(limit) <= 0 { count += 1 }
+  while term_divisor(n, count).compare(limit) <= 0 {
+    invariant count == 0 or series_term(n.value(), count - 1).bottom <= limit.value()
+
+    count += 1
+  }
+
+  proof one_crossing(n.value(), count, limit.value())
   count
 }
 
-fn term_divisor(n: Integer, index: Size) -> Integer { n.pow(2 * index + 1).mul_int(2 * index + 1) }
+fn term_divisor(n: Integer, index: Size) -> Integer {
+  claim result.value() == series_term(n.value(), index).bottom
+
+  n.pow(2 * index + 1).mul_int(2 * index + 1)
+}
 
 // Solves j n^j = limit roughly, by taking for the first j what n^j = limit would give.
 fn guessed_terms(n: Integer, limit: Integer) -> Size {
