@@ -1,9 +1,12 @@
 // Bounds an arctangent to millions of bits, by binary splitting. Its series is added up by halves
 // as one exact fraction, so the numbers that are multiplied are of about the same size, and there's
 // just one division. Going term by term would take time in proportion to the square of the bits.
-import big { Integer }
-import ./turns { Bounds, floor_div }
+import big { Integer, power }
+import ./series { Fraction, Length, intervals_add, series, series_term }
+import ./turns { Bounds, around, floor_div, powers_grow, series_stays_between }
 import ./work { terms_down_to }
+
+part proofs/splitting
 
 // A run of terms of the series for atan(1/n), which add up to top / bottom once they're multiplied
 // by n^(j-2), where j is the first one's odd number. `odds` is the product of their odd numbers,
@@ -11,6 +14,8 @@ import ./work { terms_down_to }
 data Run { top: Integer, bottom: Integer, odds: Integer }
 
 fn Run.followed_by(self, next: Run) -> Run {
+  claim result.value() == @value().followed_by(next.value())
+
   Run {
     top: @top.mul(next.bottom).add(@odds.mul(next.top)),
     bottom: @bottom.mul(next.bottom),
@@ -21,6 +26,7 @@ fn Run.followed_by(self, next: Run) -> Run {
 // Adds up the terms from `start` to just before `end`, where `square` is n^2.
 fn sum_run(square: Integer, start: Size, end: Size) -> Run {
   require start < end
+  claim result.value() == term_by_term(square.value(), start, end)
 
   if end - start == 1 {
     odd = 2 * start + 1
@@ -29,6 +35,7 @@ fn sum_run(square: Integer, start: Size, end: Size) -> Run {
   }
 
   middle = (start + end) / 2
+  proof halves_join(square.value(), start, middle, end)
   sum_run(square, start, middle).followed_by(sum_run(square, middle, end))
 }
 
@@ -36,13 +43,18 @@ fn sum_run(square: Integer, start: Size, end: Size) -> Run {
 // the first of them, which is below one unit too.
 pub fn arctangent_bounds(n: Integer, bits: Size) -> Bounds {
   require n.compare(Integer.from_int(1)) > 0
+  claim every length: Length {
+    if length.count >= bits { result.at(bits).contains(series(n.value(), length.count)) }
+  }
 
   count = terms_down_to(n, Integer.from_int(1).shl(bits))
   var sum = Integer.from_int(0)
   if count > 0 {
     run = sum_run(n.mul(n), 0, count)
     sum = floor_div(run.top.mul(n).shl(bits), run.bottom)
+    proof rounds_the_series(n.value(), count, sum.value(), power(2, bits))
   }
 
+  proof enough_terms(n.value(), count, sum.value(), bits)
   Bounds { low: sum.sub_int(2), high: sum.add_int(2) }
 }

@@ -38,6 +38,10 @@ pub fn floor_div(dividend: Integer, divisor: Integer) -> Integer {
     result.value() == dividend.value() / divisor.value()
   }
 
+  claim if divisor.value() > 0 {
+    result.value() * divisor.value() <= dividend.value() < (result.value() + 1) * divisor.value()
+  }
+
   division = dividend.div_rem_floor(divisor) else panic("the divisor isn't zero")
   division.quotient
 }

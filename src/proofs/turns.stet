@@ -16,7 +16,7 @@ proof fn ends_decide(angles: Angles, count: Int, low: Int, high: Int, least: Int
     <= count * larger * angles.denominator
 }
 
-spec fn around(middle: Int, radius: Int, unit: Int) -> Interval {
+pub spec fn around(middle: Int, radius: Int, unit: Int) -> Interval {
   Interval { low: middle - radius, high: middle + radius, unit }
 }
 
@@ -46,7 +46,7 @@ proof fn next_power(n: Int, count: Int, bits: Int) {
   if count >= bits { powers_grow(n, bits, 2 * count + 1) }
 }
 
-proof fn powers_grow(n: Int, small: Int, large: Int) {
+pub proof fn powers_grow(n: Int, small: Int, large: Int) {
   require n > 1 and 0 <= small < large
   claim power(2, small) < power(n, large)
 
@@ -68,7 +68,7 @@ proof fn the_rest_is_small(n: Int, count: Int, sum: Int, unit: Int) {
 }
 
 // This is Leibniz's test: the series at each length lies between the two lengths before it.
-proof fn series_stays_between(n: Int, start: Int, length: Int, within: Interval) {
+pub proof fn series_stays_between(n: Int, start: Int, length: Int, within: Interval) {
   require n > 1 and 0 <= start <= length
   require within.contains(series(n, start))
   require within.contains(series(n, start + 1))
