@@ -1,11 +1,14 @@
 // Computes the digits of pi from an identity's own series. No float decides a digit: pi is held
 // between two bounds, which are tightened until they agree in every place.
-import big { Integer }
+import big { Integer, power }
 import ./identity { Identity }
 import ./product { coefficient_bits }
+import ./series { Fraction, Interval, Length, intervals_scale, sum_series }
 import ./splitting { arctangent_bounds }
 import ./terms { Term }
-import ./turns { Bounds, floor_div }
+import ./turns { Bounds, floor_div, one_more_angle }
+
+part proofs/digits
 
 pub type Places = Int where 0 <= it <= 10_000_000
 
@@ -14,9 +17,36 @@ pub fn are_all_fast(terms: [Term]) -> Bool {
   terms.all(term => term.denominator.compare(Integer.from_int(1)) > 0)
 }
 
+// A sum for quarters * pi/4 gives pi as 4 * sum / quarters. That times 10^places is at least
+// `digits`, and less than one more.
+pub spec fn cuts_off_to(sum: Fraction, quarters: Int, places: Int, digits: Int) -> Bool {
+  top = sum.top * (if quarters < 0 { -4 } else { 4 }) * power(10, places)
+  bottom = sum.bottom * quarters.abs()
+  bottom > 0 and digits * bottom <= top < (digits + 1) * bottom
+}
+
+// The identity's series give these digits at every length from some point on, and so pi has them.
+pub spec fn gives_digits(identity: Identity, places: Int, digits: Int) -> Bool {
+  any start: Length { gives_digits_from(identity, places, digits, start) }
+}
+
+pub spec fn gives_digits_from(identity: Identity, places: Int, digits: Int, start: Length) -> Bool {
+  every length: Length {
+    if length.count >= start.count {
+      cuts_off_to(
+        sum_series(identity.terms, length.count),
+        identity.quarters.value(),
+        places,
+        digits,
+      )
+    }
+  }
+}
+
 // Returns pi times 10^places, rounded down. The spare bits only change how long that takes.
 pub fn pi_digits(identity: Identity, places: Places, first_spare_bits: Size = 64) -> Integer {
   require are_all_fast(identity.terms) and first_spare_bits > 0
+  claim gives_digits(identity, places, result.value())
 
   // The sum is quarters * pi/4, so pi times 10^places is the sum times factor / divisor.
   factor = Integer.from_int(10).pow(places).mul_int(4 * identity.quarters.sign())
@@ -25,22 +55,45 @@ pub fn pi_digits(identity: Identity, places: Places, first_spare_bits: Size = 64
   var spare_bits = first_spare_bits
   loop {
     bits: Size = needed_bits + spare_bits
-    scaled = fast_sum_bounds(identity.terms, bits).times(factor)
-    low = floor_div(scaled.low.shr(bits), divisor)
-    high = floor_div(scaled.high.shr(bits), divisor)
-    if low.compare(high) == 0 { return low }
+    sum = fast_sum_bounds(identity.terms, bits)
+    if settled_floor(sum.times(factor), bits, divisor) is some(digits) {
+      proof bounds_give_digits(identity, places, digits.value(), sum.at(bits), Length {
+        count: bits,
+      })
+
+      return digits
+    }
 
     // A run of nines or zeros follows the last place. It ends, since pi is irrational.
     spare_bits *= 2
   }
 }
 
+// Divides both bounds and rounds them down, and returns the quotient only if they agree on it.
+fn settled_floor(bounds: Bounds, bits: Size, divisor: Integer) -> Integer? {
+  claim if result is some(floor) and divisor.value() > 0 {
+    is_within_one(bounds.at(bits), floor.value(), divisor.value())
+  }
+
+  low = floor_div(bounds.low.shr(bits), divisor)
+  high = floor_div(bounds.high.shr(bits), divisor)
+  if low.compare(high) == 0 { low } else { none }
+}
+
 fn fast_sum_bounds(terms: [Term], bits: Size) -> Bounds {
   require are_all_fast(terms)
+  claim every length: Length {
+    if length.count >= bits { result.at(bits).contains(sum_series(terms, length.count)) }
+  }
 
   var sum = Bounds { low: Integer.from_int(0), high: Integer.from_int(0) }
-  for term in terms {
+  for at, term in terms {
+    invariant every length: Length {
+      if length.count >= bits { sum.at(bits).contains(sum_series(terms[..at], length.count)) }
+    }
+
     angle = arctangent_bounds(term.denominator, bits)
+    proof one_more_angle(terms, at, sum.at(bits), angle.at(bits))
     sum = sum.add(angle.times(term.coefficient))
   }
 

@@ -113,7 +113,7 @@ proof fn halves_and_thirds_add(half: Interval, third: Interval) {
   }
 }
 
-proof fn one_more_angle(terms: [Term], at: Int, sum: Interval, angle: Interval) {
+pub proof fn one_more_angle(terms: [Term], at: Int, sum: Interval, angle: Interval) {
   require 0 <= at < terms.size and sum.unit == angle.unit
 
   spec n = terms[at].denominator.value()
