@@ -5,8 +5,9 @@ import scan
 import system
 import unix { Stderr }
 import ./digit_listing { full_listing, plain_listing }
-import ./digits { Places, are_all_fast, pi_digits }
+import ./digits { Places, are_all_fast, gives_digits, pi_digits }
 import ./explain { explain }
+import ./identity { Identity }
 import ./listing { Survey }
 import ./parse { parse_formula }
 import ./prime_choice { PrimeChoice, parse_primes }
@@ -115,6 +116,26 @@ fn verify(text: Str) -> u8 {
 }
 
 fn print_digits(text: Str, places: Places, options: Digits) -> u8 {
+  // No digit comes from a formula that isn't exactly true.
+  claim before pi_digits(_, _, _) { last parse_formula(_) returned formula and formula.is_true() }
+
+  // Every digit that's laid out is one of pi's, and there are as many places as were asked for.
+  claim before plain_listing(digits) {
+    last Identity.collected(_) returned identity and gives_digits(identity, places, digits.value())
+  }
+
+  claim before full_listing(_, identity, shown_places, digits) {
+    shown_places == places and gives_digits(identity, places, digits.value())
+  }
+
+  // An answer's exit code says whether the formula that was read is a true formula for pi.
+  claim before print(_, exit_code) {
+    last parse_formula(_) returned formula
+      and (exit_code == success) == (formula.is_true() and formula.claimed.numerator.value() != 0)
+  }
+
+  claim if result == success { last parse_formula(_) returned formula and formula.is_true() }
+
   formula = parse_formula(text) catch e { return point_at(text, e) }
   verdict = formula.judge()
   :confirmed(written) = verdict else {
