@@ -78,6 +78,8 @@ pub fn terms_reaching(term: Term, quarters: Integer, scale: Integer) -> Size {
   }
 
   limit = floor_div(term.coefficient.abs().mul_int(4).mul(scale), quarters.abs())
+
+  // Rounding the limit down loses no term, since j n^j is whole.
   proof rounding_keeps_whole_numbers(
     term.denominator.value(),
     4 * term.coefficient.value().abs() * scale.value(),
@@ -101,6 +103,7 @@ pub fn terms_down_to(n: Integer, limit: Integer) -> Size {
   var count = guessed_terms(n, limit)
   while count > 0 and term_divisor(n, count - 1).compare(limit) > 0 { count -= 1 }
   while term_divisor(n, count).compare(limit) <= 0 {
+    // The last term that was counted is within the limit.
     invariant count == 0 or series_term(n.value(), count - 1).bottom <= limit.value()
 
     count += 1

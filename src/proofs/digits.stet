@@ -38,16 +38,10 @@ proof fn bounds_give_digits(
     intervals_scale(sum, exact, scale)
     ends_decide(sum.times(scale), exact.times(scale), digits, quarters.abs())
   }
-
-  prove gives_digits_from(identity, places, digits, start)
 }
 
 // What holds at the ends of an interval holds between them.
 proof fn ends_decide(interval: Interval, x: Fraction, floor: Int, divisor: Int) {
   require interval.unit > 0 and interval.contains(x) and is_within_one(interval, floor, divisor)
   claim floor * (x.bottom * divisor) <= x.top < (floor + 1) * (x.bottom * divisor)
-
-  Interval { low, high, unit } = interval
-  prove floor * divisor * unit * x.bottom <= low * x.bottom
-  prove high * x.bottom < (floor + 1) * divisor * unit * x.bottom
 }

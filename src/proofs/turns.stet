@@ -92,6 +92,8 @@ proof fn step_back(start: Fraction, out: Fraction, back: Fraction, within: Inter
   middle = start.plus(out)
   end = middle.plus(back)
   (near, far) = (out.bottom * out.bottom, back.bottom - out.bottom)
+
+  // Its top mixes theirs with these weights.
   prove end.top == near * start.top + far * middle.top
 
   // The bottom is mixed with the same weights as the top.
