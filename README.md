@@ -1,8 +1,9 @@
 # machin
 
-Discovers exact formulas for pi, like Machin's `pi/4 = 4 atan(1/5) - atan(1/239)`, and verifies
-yours. The angle of n+i is atan(1/n), and multiplying adds angles. So if the complex primes cancel
-in a product of such numbers, its angle is a multiple of pi/4, and rational bounds say which one.
+Discovers exact formulas for pi, like Machin's `pi/4 = 4 atan(1/5) - atan(1/239)`, verifies yours,
+and computes digits with them. The angle of n+i is atan(1/n), and multiplying adds angles. So if the
+complex primes cancel in a product of such numbers, its angle is a multiple of pi/4, and rational
+bounds say which one.
 
 Build it with `stet release -o out/machin`, and put that folder on your PATH.
 
@@ -68,8 +69,48 @@ it really gives. The last example's answer has these lines:
       The sum is too small by about 1.758e-5.
       It's exactly pi/4 - atan(1/56883).
 
+## Compute digits
+
+    $ machin digits 64 "4[5] - [239]"
+    Confirmed: pi/4 = 4 atan(1/5) - atan(1/239)
+
+    3.1415926535 8979323846 2643383279 5028841971 6939937510
+      5820974944 5923
+
+    Series terms
+      atan(1/5): 45
+      atan(1/239): 13
+      In all: 58
+      By Lehmer's measure: 59
+
+    $ machin digits --plain 4
+    3.1415
+
+Ask for 0 to 10,000,000 places. The formula is read as in `verify`, and with none it's Størmer's
+`pi/4 = 44 atan(1/57) + 7 atan(1/239) - 12 atan(1/682) + 24 atan(1/12943)`. The digits come from the
+formula's own series, and are those of pi itself, whatever multiple it gives. They're cut off, never
+rounded.
+
+A repeated denominator has one series, or none if its coefficients add up to zero. Each series' count
+is how many of its terms reach the last place: for c atan(1/n) in a formula for f times pi, the odd j
+with |c/f| / (j n^j) >= 10^-places. The estimate is the places times half the measure, which is worked
+out in floating point.
+
+A formula that isn't confirmed gets the answer of `verify` and no digits. With `--plain`, that answer
+goes to standard error. A true formula that needs the series for atan(1/1) is refused as too slow.
+
+These times are from one core. A formula with many more terms takes longer.
+
+| Formula | A million places | Ten million places |
+|-|-|-|
+| Størmer's, the default | 1.1 s | 17 s, in 170 MB |
+| Machin's, `4[5] - [239]` | 1.1 s | 15 s, in 310 MB |
+| Euler's, `[2] + [3]` | 2.8 s | 43 s, in 640 MB |
+
+## Exit codes
+
 The exit code is 0 for success, 1 if no formula was found or yours isn't confirmed, 2 for a mistake
-in the command line, and 3 if the output couldn't be written.
+in the command line or digits that need atan(1/1), and 3 if the output couldn't be written.
 
 ## How sure it is
 
@@ -81,6 +122,9 @@ than pi/4 away from it. It's proved that only one k can do both. These textbook 
 - Multiplying complex numbers adds their angles, and the series converge to the arctangents.
 - pi/4 is atan(1/2) + atan(1/3).
 - The only fractions of pi with a rational tangent are the multiples of pi/4.
+
+Digits are said to be pi's if a true formula's series give them at every length from some point on.
+That also assumes that pi is irrational, so that it isn't exactly where the last place changes.
 
 Ties are found base by base, so it's also assumed that two measures are exactly equal only through
 denominators that are powers of the same number.
@@ -97,9 +141,13 @@ denominators that are powers of the same number.
 | The sieve finds all the n in the range for which n^2+1 has only 2 and the chosen primes, and no others. | Reading and joining the lists of `--primes`, finding each prime's complex factors, and the powers that the sieve gives each number are only tested. |
 | `discover` keeps to `--from`, `--to`, the chosen primes, `--terms` and `--top`. It lists formulas from the lowest measure to the highest, and never the same terms twice. Those with the same measure, as it's computed, go by their count of terms and then by their denominators, from the largest down. | That the computed measure is Lehmer's is only tested. So is that exactly equal measures compute alike, that one part in 10^14 tells two apart, and that no formula comes again in another order or as a multiple. |
 | A ranking never drops a formula that it was offered in favor of one that comes later in that order. | That the search finds and offers every formula that belongs in the list is only tested. |
+| The digits that `digits` computes are pi's, cut off at the place that was asked for, whatever the formula and however many nines or zeros follow. | Writing them out, with the point and in blocks, is only tested. |
+| `digits` computes none, and doesn't exit with 0, unless the formula that was read is exactly true. | Reading the formula is only tested. So is that every true formula gets its digits, unless it needs atan(1/1). |
+| The count for a series is exactly how many of its terms are at least a given size in the formula's value of pi. | That the size it's given is the last place's, collecting repeated denominators, the total and the estimate are only tested. |
 
 The search is compared with trying every subset, with a search that prunes nothing for its work, and
 with published formulas. The order of ties is compared with a model that finds them in whole numbers.
+A million and ten million places are compared with those from the Chudnovskys' series.
 That a command ends, and doesn't crash, is only tested. So is that a long list of formulas, or a long
 sum's answer, takes time roughly in proportion to its length.
 
@@ -108,6 +156,8 @@ sum's answer, takes time roughly in proportion to its length.
 The program stops if any of these fails:
 - The count of turns agrees with the direction of the product.
 - In `verify`, the factors cancel exactly when the product says so.
+- In `digits`, the formula with its repeated denominators collected is verified again, and gives the
+  same multiple of pi.
 - In `discover`, the primes do cancel in each combination that the solver gives.
 - A measure is a number that isn't negative, so any two can be compared.
 
