@@ -1,7 +1,11 @@
 # Notes
 
 ## Open questions about the spec
-There are none.
+- Should a formula get a repair when its left side is wrong too? `pi/2 = 4[5] - [238]` is exactly
+  pi/4 - atan(1/56883), so moving that term across and keeping pi/2 gives a false formula, against
+  rule 1. For now it gets no `Repaired` line. One with the true left side could be shown instead.
+- Should a formula whose left side is 0 get a repair? That of `0 = [2] - [3]` would be true, but it
+  adds up to zero, and `verify` wouldn't confirm it. By rule 2, for now it gets no `Repaired` line.
 
 ## Rules that must always hold
 1. A formula that's offered or confirmed is exactly true, full turns included.
@@ -16,6 +20,8 @@ There are none.
 8. Every digit that's printed is a true digit of pi, whatever the formula, and however many nines or
    zeros follow the last place.
 9. No digit ever comes from a formula that isn't exactly true.
+10. The verdict and the exit code are always those of the formula that I gave, never its repair's.
+11. A repair adds, changes or removes just one of my terms.
 
 ## Other rules
 - A formula may give any positive multiple of pi/4, such as pi/2 or 5pi/4, and is shown with its true
@@ -39,6 +45,8 @@ There are none.
 - `verify` splits off every prime up to 30,000. Larger ones may be shown multiplied together, where
   every term has them in the same proportion.
 - If a wrong formula's product is too large to work out, its error is given only to four digits.
+- A repair counts as an offered formula, so it's shown only if `verify` would confirm it.
+- A term that I wrote with the coefficient 0 stays in a repair, and counts as having its denominator.
 - `digits` uses its default formula only if no argument follows PLACES. An empty one is refused, as
   in `verify`.
 - `digits` refuses atan(1/1) at any count of places, even 0, unless its coefficients add up to zero.
