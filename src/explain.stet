@@ -6,6 +6,7 @@ import ./gap { exact_sum, shortfall }
 import ./identity { Identity, split_turns }
 import ./ledger { Account, Ledger }
 import ./product { reduced_product }
+import ./repair { repair }
 import ./terms { Term }
 import ./work
 
@@ -113,7 +114,9 @@ fn error_lines(formula: Formula) -> List<Text> {
   missing = shortfall(formula)
   direction = if missing.is_negative { "large" } else { "small" }
   var lines: List<Text> = ["The sum is too {direction} by about {missing.size_text()}."]
-  if exact_sum(formula.terms) is some(sum) { lines.push("It's exactly {sum}.") }
+  sum = exact_sum(formula.terms) else return lines
+  lines.push("It's exactly {sum}.")
+  if repair(formula, sum) is some(repaired) { lines.push("Repaired: {repaired}") }
   lines
 }
 

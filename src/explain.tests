@@ -21,7 +21,14 @@ test "the product's angle and the full turns add up to the sum, whatever the ver
 }
 
 expect section_of("Error", "4[5]")
-  == "The sum is too large by about 4.184e-3. / It's exactly pi/4 + atan(1/239)."
+  == "The sum is too large by about 4.184e-3. / It's exactly pi/4 + atan(1/239). / Repaired: pi/4 = 4 atan(1/5) - atan(1/239)"
+
+test "an error ends with the exact sum if its repair wouldn't be a formula for pi" {
+  expect section_of("Error", "pi/2 = 4[5] - [238]")
+    == "The sum is too small by about 7.854e-1. / It's exactly pi/4 - atan(1/56883)."
+  expect section_of("Error", "0 = [5]")
+    == "The sum is too large by about 1.974e-1. / It's exactly atan(1/5)."
+}
 
 test "a product that's too large to work out still gets its error to four digits" {
   formula = "4000000[5] - [239]"

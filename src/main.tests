@@ -70,10 +70,167 @@ test "a wrong formula is shown the factors that are left, and its error" with sc
     Error
       The sum is too small by about 1.758e-5.
       It's exactly pi/4 - atan(1/56883).
+      Repaired: pi/4 = 4 atan(1/5) - atan(1/238) + atan(1/56883)
 
     """
   with_tool(() => {
     expect run_command("verify 4[5]-[238]") == CommandResult { exit_code: 1, stdout }
+  })
+}
+
+test "a repair changes the coefficient of a denominator that's there" with scenarios {
+  stdout = """
+    Wrong: pi/4 = 12 atan(1/18) + 8 atan(1/57) - 4 atan(1/239)
+    It fails in the factors. Left uncanceled: 3+2i.
+
+    Factors
+       18+i = i(2-i)^2(3-2i)
+       57+i = -i(1+i)(2+i)^3(3-2i)
+      239+i = i(1+i)(3-2i)^4
+
+    Powers (a conjugate's count as negative)
+      2+i (norm 5): -24 from 1/18, +24 from 1/57, which cancels
+      3+2i (norm 13): -12 from 1/18, -8 from 1/57, +16 from 1/239, which LEAVES -4
+
+    Product
+      (18+i)^12 (57+i)^8 (239-i)^4 is a positive multiple of 119+120i, on no axis or diagonal.
+
+    Error
+      The sum is too large by about 4.184e-3.
+      It's exactly pi/4 + atan(1/239).
+      Repaired: pi/4 = 12 atan(1/18) + 8 atan(1/57) - 5 atan(1/239)
+
+    """
+  with_tool(() => {
+    expect run_command("verify '12[18] + 8[57] - 4[239]'") == CommandResult { exit_code: 1, stdout }
+  })
+}
+
+test "a repair leaves out a term that comes to zero" with scenarios {
+  stdout = """
+    Wrong: pi/4 = atan(1/1000) - atan(1/239) + 4 atan(1/5)
+    It fails in the factors. Left uncanceled: 10+i, 99+10i.
+
+    Factors
+      1000+i = (10-i)(99+10i)
+       239+i = i(1+i)(3-2i)^4
+         5+i = (1+i)(3-2i)
+
+    Powers (a conjugate's count as negative)
+      3+2i (norm 13): +4 from 1/239, -4 from 1/5, which cancels
+      10+i (norm 101): -1 from 1/1000, which LEAVES -1
+      99+10i (norm 9901): +1 from 1/1000, which LEAVES +1
+
+    Product
+      (1000+i) (239-i) (5+i)^4 is a positive multiple of 999+1001i, on no axis or diagonal.
+
+    Error
+      The sum is too large by about 1.000e-3.
+      It's exactly pi/4 + atan(1/1000).
+      Repaired: pi/4 = -atan(1/239) + 4 atan(1/5)
+
+    """
+  with_tool(() => {
+    expect run_command("verify '[1000] - [239] + 4[5]'") == CommandResult { exit_code: 1, stdout }
+  })
+}
+
+test "a repair keeps the left side, and changes only the first term with its denominator"
+    with scenarios {
+  stdout = """
+    Wrong: -2pi/4 = 2 atan(1/239) - 3 atan(1/5) - 4 atan(1/5)
+    It fails in the factors. Left uncanceled: 3+2i.
+
+    Factors
+      239+i = i(1+i)(3-2i)^4
+        5+i = (1+i)(3-2i)
+        5+i = (1+i)(3-2i)
+
+    Powers (a conjugate's count as negative)
+      3+2i (norm 13): -8 from 1/239, +3 from 1/5, +4 from 1/5, which LEAVES -1
+
+    Product
+      (239+i)^2 (5-i)^3 (5-i)^4 is a positive multiple of 1-5i, on no axis or diagonal.
+
+    Error
+      The sum is too large by about 1.974e-1.
+      It's exactly -pi/2 + atan(1/5).
+      Repaired: -2pi/4 = 2 atan(1/239) - 4 atan(1/5) - 4 atan(1/5)
+
+    """
+  with_tool(() => {
+    expect run_command("verify '2[239] - 3[5] - 4[5] = -2pi/4'")
+      == CommandResult { exit_code: 1, stdout }
+  })
+}
+
+test "a repair's new denominator may be of any size" with scenarios {
+  stdout = """
+    Wrong: pi/4 = atan(1/2) + atan(1/3) + atan(1/1000000000000) - atan(1/1000000000001)
+    It fails in the factors. Left uncanceled: 4+i, 8+7i, 31+16i, 1748823816+759883945i, 235294117647+58823529412i.
+
+    Factors
+                  2+i = (2+i)
+                  3+i = (1+i)(2-i)
+      1000000000000+i = (4-i)(235294117647+58823529412i)
+      1000000000001+i = (1+i)(8-7i)(31-16i)(1748823816+759883945i)
+
+    Powers (a conjugate's count as negative)
+      2+i (norm 5): +1 from 1/2, -1 from 1/3, which cancels
+      4+i (norm 17): -1 from 1/1000000000000, which LEAVES -1
+      8+7i (norm 113): +1 from 1/1000000000001, which LEAVES +1
+      31+16i (norm 1217): +1 from 1/1000000000001, which LEAVES +1
+      1748823816+759883945i (norm 3635808349277564881): -1 from 1/1000000000001, which LEAVES -1
+      235294117647+58823529412i (norm 58823529411764705882353): +1 from 1/1000000000000, which LEAVES +1
+
+    Product
+      (2+i) (3+i) (1000000000000+i) (1000000000001-i) is a positive multiple of 500000000000500000000000+500000000000500000000001i, on no axis or diagonal.
+
+    Error
+      The sum is too large by about 1.000e-24.
+      It's exactly pi/4 + atan(1/1000000000001000000000001).
+      Repaired: pi/4 = atan(1/2) + atan(1/3) + atan(1/1000000000000) - atan(1/1000000000001) - atan(1/1000000000001000000000001)
+
+    """
+  with_tool(() => {
+    expect run_command("verify '[2] + [3] + [1000000000000] - [1000000000001]'")
+      == CommandResult { exit_code: 1, stdout }
+  })
+}
+
+test "there's no repair if what's missing isn't of a unit fraction" with scenarios {
+  stdout = """
+    Wrong: pi/4 = 4 atan(1/5) - atan(1/236)
+    It fails in the factors. Left uncanceled: 3+2i, 236+i.
+
+    Factors
+        5+i = (1+i)(3-2i)
+      236+i = (236+i)
+
+    Powers (a conjugate's count as negative)
+      3+2i (norm 13): -4 from 1/5, which LEAVES -4
+      236+i (norm 55697): -1 from 1/236, which LEAVES -1
+
+    Product
+      (5+i)^4 (236-i) is a positive multiple of 28204+28201i, on no axis or diagonal.
+
+    Error
+      The sum is too small by about 5.319e-5.
+      It's exactly pi/4 - atan(3/56405).
+
+    """
+  with_tool(() => {
+    expect run_command("verify '4[5] - [236]'") == CommandResult { exit_code: 1, stdout }
+  })
+}
+
+test "a repair is confirmed when it's pasted into verify" with scenarios {
+  formula = each("4[5] - [238]", "[2]", "[5] - [239] + 4[5]", "0[9] - 8[5] + [239] = -2pi/4")
+  with_tool(() => {
+    answer = run_command("verify '{formula}'")
+    expect answer.exit_code == 1 and answer.stdout.starts_with("Wrong: ")
+    repaired = answer.stdout.cut_text("\n  Repaired: ").1 else panic("there's a repair")
+    expect verdict_on(repaired) == (0, "Confirmed: {repaired.trim()} / ")
   })
 }
 
@@ -487,10 +644,36 @@ test "a formula that's off by a full turn gets no digits" with scenarios {
   })
 }
 
+test "digits shows a repair, and doesn't use it" with scenarios {
+  stdout = """
+    Wrong: pi/4 = 2 atan(1/3)
+    It fails in the factors. Left uncanceled: 2+i.
+
+    Factors
+      3+i = (1+i)(2-i)
+
+    Powers (a conjugate's count as negative)
+      2+i (norm 5): -2 from 1/3, which LEAVES -2
+
+    Product
+      (3+i)^2 is a positive multiple of 4+3i, on no axis or diagonal.
+
+    Error
+      The sum is too small by about 1.419e-1.
+      It's exactly pi/4 - atan(1/7).
+      Repaired: pi/4 = 2 atan(1/3) + atan(1/7)
+
+    """
+  with_tool(() => {
+    expect run_command("digits 20 '2[3]'") == CommandResult { exit_code: 1, stdout }
+  })
+}
+
 test "a formula that isn't confirmed gets the answer of verify, however close it is"
     with scenarios {
   (formula, reason) = each(
     ("4[5] - [239] + [10000000000000000000000000000000000000000]", "uncanceled"),
+    ("4[5]", "Repaired: pi/4 = 4 atan(1/5) - atan(1/239)"),
     ("pi/4 = [1] + [2] + [3]", "fails in the angle"),
     ("pi/4 = 36[5] - 9[239]", "count of turns"),
     ("0 = [2] - [3] - [7]", "exactly zero"),

@@ -32,6 +32,8 @@ expect_text out 'It fails in the factors'
 zeros=$(printf '%02000d' 0)
 expect_exit 0 "$PROGRAM" verify "1$zeros pi/4 = 4$zeros[5] - 1$zeros[239]"
 expect_exit 1 "$PROGRAM" verify "1$zeros pi/4 = 4$zeros[5] - 1$zeros[238]"
+expect_exit 1 "$PROGRAM" verify "1$zeros pi/4 = 4$zeros[5] - 1$zeros[239] + [5]"
+expect_text out "Repaired: 1${zeros}pi/4 = 3$(echo $zeros | tr 0 9) atan(1/5) - 1$zeros atan(1/239) + atan(1/5)"
 
 expect_exit 2 "$PROGRAM" verify 'atan(1/0)'
 expect_text err 'expected a whole number above 0'
@@ -50,3 +52,7 @@ fi
 terms=$(seq 20000 | awk '{ printf "[%d] + ", $1 * $1 + $1 + 1 }')
 (set -f; ulimit -t 30; exec "$PROGRAM" verify $terms '[20001]') > out
 grep -qF 'so the sum is exactly pi/4.' out
+
+# Without its last term, it gets that term back.
+(set -f; ulimit -t 30; expect_exit 1 "$PROGRAM" verify ${terms% + })
+tail -n 1 out | grep -q '^  Repaired: pi/4 = atan(1/3) + .* + atan(1/400020001) + atan(1/20001)$'
