@@ -3,9 +3,32 @@ import ./formula { Formula }
 import ./gap { ExactSum }
 import ./terms { Term }
 
+// One term is added at the end, given another coefficient or left out, and the rest keep their
+// order.
+spec fn differ_in_one_term(before: [Term], after: [Term]) -> Bool {
+  (after.size == before.size + 1 and after[..before.size] == before) or any at in 0..before.size {
+    after == before[..at] + before[at + 1..]
+      or (after.size == before.size
+        and after[..at] == before[..at]
+        and after[at + 1..] == before[at + 1..]
+        and after[at].denominator == before[at].denominator
+        and after[at].coefficient != before[at].coefficient)
+  }
+}
+
 // Takes the angle that remains in the formula's exact sum away from its terms. Returns none unless
 // that angle is of a unit fraction, and the outcome is a true formula for pi.
 pub fn repair(formula: Formula, sum: ExactSum) -> Formula? {
+  // Nobody is offered a false formula, or one that adds up to zero.
+  claim if result is some(repaired) {
+    repaired.is_true() and repaired.claimed.numerator.value() != 0
+  }
+
+  // It's still the same formula, but for one term.
+  claim if result is some(repaired) {
+    repaired.claimed == formula.claimed and differ_in_one_term(formula.terms, repaired.terms)
+  }
+
   if sum.rest.imaginary.abs().to_int() != 1 { return none }
   missing = Term { coefficient: sum.rest.imaginary.neg(), denominator: sum.rest.real }
   repaired = Formula { claimed: formula.claimed, terms: with_term(formula.terms, missing) }
@@ -16,6 +39,8 @@ pub fn repair(formula: Formula, sum: ExactSum) -> Formula? {
 
 // Adds a term to the first that has its denominator, or else puts it at the end.
 fn with_term(take terms: List<Term>, added: Term) -> List<Term> {
+  claim if added.coefficient.value() != 0 { differ_in_one_term(old terms, result) }
+
   at = terms.find_where(term => term.denominator == added.denominator) else return terms + [added]
   coefficient = terms[at].coefficient.add(added.coefficient)
   if coefficient.is_zero() { _ = terms.remove(at) } else { terms[at].coefficient = coefficient }
