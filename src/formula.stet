@@ -13,6 +13,12 @@ pub spec fn PiFraction.equals_quarters(self, quarters: Int) -> Bool {
   @numerator.value() * 4 == quarters * @denominator.value()
 }
 
+pub fn PiFraction.is_quarters(self, quarters: Integer) -> Bool {
+  claim result == @equals_quarters(quarters.value())
+
+  quarters.mul(@denominator).compare(@numerator.mul_int(4)) == 0
+}
+
 // Returns quarters * pi/4 in its lowest terms.
 pub fn PiFraction.of_quarters(quarters: Integer) -> PiFraction {
   claim result.equals_quarters(quarters.value())
@@ -106,8 +112,7 @@ pub fn Formula.judge(self) -> Verdict {
   match evaluate(@terms) {
     :multiple_of_pi(identity) => {
       proof truth_is_settled(self, Quarters { count: identity.quarters.value() })
-      claimed = @claimed.numerator.mul_int(4)
-      is_right = identity.quarters.mul(@claimed.denominator).compare(claimed) == 0
+      is_right = @claimed.is_quarters(identity.quarters)
       if is_right { :confirmed(identity) } else { :wrong_multiple(identity) }
     }
     :zero => {

@@ -30,11 +30,14 @@ pub fn repair(formula: Formula, sum: ExactSum) -> Formula? {
   }
 
   if sum.rest.imaginary.abs().to_int() != 1 { return none }
+
+  // The repaired terms will add up to the sum's multiple of pi/4.
+  if sum.quarters.is_zero() or not formula.claimed.is_quarters(sum.quarters) { return none }
+
   missing = Term { coefficient: sum.rest.imaginary.neg(), denominator: sum.rest.real }
   repaired = Formula { claimed: formula.claimed, terms: with_term(formula.terms, missing) }
-
-  // The terms now add up to the sum's multiple of pi/4, which may be zero, or not the left side.
-  if repaired.judge() is :confirmed(_) { repaired } else { none }
+  if repaired.judge() is not :confirmed(_) { panic("the repaired formula isn't true") }
+  repaired
 }
 
 // Adds a term to the first that has its denominator, or else puts it at the end.
