@@ -68,6 +68,14 @@ it really gives. The last example's answer has these lines:
     It fails in the factors. Left uncanceled: 2+i, 3+2i, 95+48i.
       The sum is too small by about 1.758e-5.
       It's exactly pi/4 - atan(1/56883).
+      Repaired: pi/4 = 4 atan(1/5) - atan(1/238) + atan(1/56883)
+
+The last line comes when the sum is exactly your left side plus or minus the arctangent of a unit
+fraction. It's your formula with that arctangent moved across. A new denominator goes at the end.
+Otherwise the first term that has it changes, and is left out if it comes to zero. There's no repair
+if the "It's exactly" line has another multiple of pi than your left side, or if your left side is 0,
+since it wouldn't be a true formula for pi. No other repair is searched for. The verdict and the exit
+code are still those of the formula that you gave.
 
 ## Compute digits
 
@@ -96,8 +104,9 @@ is how many of its terms reach the last place: for c atan(1/n) in a formula for 
 with |c/f| / (j n^j) >= 10^-places. The estimate is the places times half the measure, which is worked
 out in floating point.
 
-A formula that isn't confirmed gets the answer of `verify` and no digits. With `--plain`, that answer
-goes to standard error. A true formula that needs the series for atan(1/1) is refused as too slow.
+A formula that isn't confirmed gets the answer of `verify` and no digits, even if that answer has a
+repair. With `--plain`, the answer goes to standard error. A true formula that needs the series for
+atan(1/1) is refused as too slow.
 
 These times are from one core. A formula with many more terms takes longer.
 
@@ -137,6 +146,7 @@ denominators that are powers of the same number.
 | The verdict names the step that fails: the factors don't cancel, the sum is zero, or it's another multiple of pi/4, and which. | Which factors are left over is only tested. |
 | Each n+i is the product of the factors that are found for it. | That they're primes, and printing them, are only tested. |
 | The bounds that a wrong formula's error comes from hold that error. Its exact sum is a multiple of pi/4 that's near it, plus the angle that remains. | Turning the bounds into four digits and "too large" or "too small", and writing that angle as an arctangent, are only tested. |
+| A repair keeps your left side, and adds, changes or removes just one term. The others stay in their order. | That a repair is found whenever one is due, which term it changes, and writing it out are only tested. That it's true is checked on every call. |
 | Every discovered formula is true, full turns included, and its multiple of pi is positive. | Laying out the table is only tested. |
 | The sieve finds all the n in the range for which n^2+1 has only 2 and the chosen primes, and no others. | Reading and joining the lists of `--primes`, finding each prime's complex factors, and the powers that the sieve gives each number are only tested. |
 | `discover` keeps to `--from`, `--to`, the chosen primes, `--terms` and `--top`. It lists formulas from the lowest measure to the highest, and never the same terms twice. Those with the same measure, as it's computed, go by their count of terms and then by their denominators, from the largest down. | That the computed measure is Lehmer's is only tested. So is that exactly equal measures compute alike, that one part in 10^14 tells two apart, and that no formula comes again in another order or as a multiple. |
@@ -156,6 +166,7 @@ sum's answer, takes time roughly in proportion to its length.
 The program stops if any of these fails:
 - The count of turns agrees with the direction of the product.
 - In `verify`, the factors cancel exactly when the product says so.
+- A repair is verified before it's shown, and is a true formula for pi.
 - In `digits`, the formula with its repeated denominators collected is verified again, and gives the
   same multiple of pi.
 - In `discover`, the primes do cancel in each combination that the solver gives.
