@@ -74,8 +74,9 @@ The last line comes when the sum is exactly your left side plus or minus the arc
 fraction. It's your formula with that arctangent moved across. A new denominator goes at the end.
 Otherwise the first term that has it changes, and is left out if it comes to zero. There's no repair
 if the "It's exactly" line has another multiple of pi than your left side, or if your left side is 0,
-since it wouldn't be a true formula for pi. No other repair is searched for. The verdict and the exit
-code are still those of the formula that you gave.
+since it wouldn't be a true formula for pi. If the product is too large to work out, there's neither
+that line nor a repair. No other repair is searched for. The verdict and the exit code are still
+those of the formula that you gave.
 
 ## Compute digits
 
@@ -135,31 +136,40 @@ than pi/4 away from it. It's proved that only one k can do both. These textbook 
 Digits are said to be pi's if a true formula's series give them at every length from some point on.
 That also assumes that pi is irrational, so that it isn't exactly where the last place changes.
 
-Ties are found base by base, so it's also assumed that two measures are exactly equal only through
-denominators that are powers of the same number.
+The order of ties assumes that two measures are exactly equal only through denominators that are
+powers of the same number.
 
-### Proved, for every call that returns
+### Proved
 
-| What's proved | Where it stops |
+The proofs cover what's computed, once your input has been read and before the answer is written.
+Reading the options and the formula is only tested, and so is writing out any answer, be it a
+formula, a table or digits. That a command ends, and doesn't crash, is only tested too.
+
+| What's proved | What's only tested |
 |-|-|
-| `verify` confirms every true formula for pi, however large, and nothing else. Full turns count, and a sum of zero is never confirmed. It exits with 0 only if the formula is true. | Reading the formula and wording the answer are only tested. |
-| The verdict names the step that fails: the factors don't cancel, the sum is zero, or it's another multiple of pi/4, and which. | Which factors are left over is only tested. |
-| Each n+i is the product of the factors that are found for it. | That they're primes, and printing them, are only tested. |
-| The bounds that a wrong formula's error comes from hold that error. Its exact sum is a multiple of pi/4 that's near it, plus the angle that remains. | Turning the bounds into four digits and "too large" or "too small", and writing that angle as an arctangent, are only tested. |
-| A repair keeps your left side, and adds, changes or removes just one term. The others stay in their order. | That a repair is found whenever one is due, which term it changes, and writing it out are only tested. That it's true is checked on every call. |
-| Every discovered formula is true, full turns included, and its multiple of pi is positive. | Laying out the table is only tested. |
-| The sieve finds all the n in the range for which n^2+1 has only 2 and the chosen primes, and no others. | Reading and joining the lists of `--primes`, finding each prime's complex factors, and the powers that the sieve gives each number are only tested. |
-| `discover` keeps to `--from`, `--to`, the chosen primes, `--terms` and `--top`. It lists formulas from the lowest measure to the highest, and never the same terms twice. Those with the same measure, as it's computed, go by their count of terms and then by their denominators, from the largest down. | That the computed measure is Lehmer's is only tested. So is that exactly equal measures compute alike, that one part in 10^14 tells two apart, and that no formula comes again in another order or as a multiple. |
-| A ranking never drops a formula that it was offered in favor of one that comes later in that order. | That the search finds and offers every formula that belongs in the list is only tested. |
-| The digits that `digits` computes are pi's, cut off at the place that was asked for, whatever the formula and however many nines or zeros follow. | Writing them out, with the point and in blocks, is only tested. |
-| `digits` computes none, and doesn't exit with 0, unless the formula that was read is exactly true. | Reading the formula is only tested. So is that every true formula gets its digits, unless it needs atan(1/1). |
-| The count for a series is exactly how many of its terms are at least a given size in the formula's value of pi. | That the size it's given is the last place's, collecting repeated denominators, the total and the estimate are only tested. |
+| `verify` confirms every true formula for pi, however large, and nothing else. Full turns count, and a sum of zero is never confirmed. It exits with 0 only if your formula is true, whatever its repair. | |
+| The verdict names the step that fails: the factors don't cancel, the sum is zero, or it's another multiple of pi/4, and which. | Which factors are left over. |
+| Each n+i is the product of the factors that are found for it. | That those are primes. `verify` may leave large ones multiplied together. |
+| A wrong formula's error lies between the two bounds that are computed for it. | Turning those into four digits, and "too large" or "too small". |
+| The multiple of pi/4 and the remaining angle in an "It's exactly" line add up to your sum. | When that line is given, and writing the angle as an arctangent. |
+| A repair keeps your left side, and adds, changes or removes just one term. The others stay in their order. | That a repair comes whenever one is due, and which term it changes. That it's true is checked on every call. |
+| Every discovered formula is true, full turns included, and its multiple of pi is positive. | That no denominator could be left out of it. |
+| The search starts from all the n in the range for which n^2+1 has only 2 and the primes in use, and from no others. | That each prime 4k+1 that you name is put to use, and how often it divides each n^2+1. |
+| `discover` keeps to `--from`, `--to`, the primes in use, `--terms` and `--top`. | |
+| `discover` lists formulas from the lowest computed measure to the highest. Ties go by their count of terms, and then by their denominators, from the largest down. | That the computed measure is Lehmer's, that exactly equal measures come out as ties, and that those which differ by one part in 10^14 don't. |
+| `discover` never lists the same terms twice. | That no formula comes again in another order, or as a multiple. |
+| The step that cuts a list of formulas down to `--top` keeps those that come first. | That the search as a whole misses no cheaper formula, and says that there's none only when that's so. |
+| The digits that `digits` computes are pi's, cut off at the place that was asked for, whatever the formula and however many nines or zeros follow. | |
+| `digits` computes none, and doesn't exit with 0, unless your formula is exactly true. | That every true formula gets its digits, unless it needs atan(1/1). |
+| A series' count is exactly how many of its terms change pi by at least a given amount. | That the amount is one unit in the last place. Also merging repeated denominators, the total and the estimate. |
 
-The search is compared with trying every subset, with a search that prunes nothing for its work, and
-with published formulas. The order of ties is compared with a model that finds them in whole numbers.
-A million and ten million places are compared with those from the Chudnovskys' series.
-That a command ends, and doesn't crash, is only tested. So is that a long list of formulas, or a long
-sum's answer, takes time roughly in proportion to its length.
+The search is compared with trying every subset, with a search that skips nothing for being too much
+work, and with published formulas. The order of ties is compared with a model that finds them in whole
+numbers. A million and ten million places are compared with those from the Chudnovskys' series.
+
+Tests also show that a long list of formulas, or the answer to a sum of many terms, takes time roughly
+in proportion to its length. That doesn't hold for denominators with tens of thousands of digits,
+where `verify` can take half a minute or more.
 
 ### Checked on every call
 
