@@ -37,3 +37,49 @@ None gives a false answer.
    `discover --to 60 --primes 2..4000 --terms 40 --top 1000000` takes 11 s, and with `--to 70` and
    `--primes 2..5000` it takes 83 s. Nothing is printed meanwhile. README.md does say that the search
    is exhaustive.
+
+## 2027-01-09, second review, of 17543aa
+
+One small bug was found, in an exit code. No formula, verdict, factor or digit of pi was wrong.
+
+### Bugs
+1. **Help that can't be written exits with 101, and not 3.**
+   - Input: `machin --help > /dev/full`. The same goes for `-h`, `help`, `discover --help` and
+     `digits --help`, and for `machin --help >&-`.
+   - Right answer: exit code 3. README.md lists only the codes 0 to 3, with "3 if the output couldn't
+     be written", and all four commands give 3 when their answers are sent to the same place.
+   - What it did: it printed `The program couldn't write its standard output.` and exited with 101.
+
+### What was tried
+This review went where the first didn't. It used the program from `stet release`, and new models.
+- **`factor`:** 200 ranges, with up to all the primes below a million, at the sieve's segment sizes,
+  and around 2^32, 2^53 and 2^63. They listed just the right 176,014 numbers, and each line multiplied
+  out. So did 471 more lines for numbers above 2^62.
+- **Large shared primes in `verify`:** 22,500 formulas built so that their terms share powers and
+  conjugates of primes near 30,000 and up to 10^12, with coefficients of up to 31 digits. The verdicts,
+  factors, leftovers and errors were right, as were the digits of the 7,300 true ones. All 6,500
+  repairs were confirmed when given back.
+- **Long discovered formulas:** 574 searches with up to 18 primes, which listed 3,809 formulas of up
+  to 19 terms. The formulas, order, measures, work and counts of zero sums matched a model that solves
+  for every minimal combination. Each list's first formula gave 3,000 true places.
+- **Output:** each command with either stream full, closed or read-only, and `digits` with a limit on
+  the file's size and with a slow pipe that doesn't block. One search gave the same bytes on one, two
+  and four cores.
+- **Command lines:** `--plain` and `--` in each position, odd spellings of numbers and prime lists,
+  and near misses for a formula, such as `atanh`, `atan(1.0)`, `[12,943]` and comments.
+- **Size:** searches with all 39,176 primes, with `--terms 1000` and with `--to 1000000000` each took
+  under 30 s. README.md's longer runs took two to four times as long here, and its two 50 s searches
+  were stopped at 110 s. That looks like a slower machine, since a million places take as long with
+  the commit that gave their time.
+
+### Gaps for the owner to decide
+1. **A thousands comma in `--primes` can change the search without a refusal.**
+   `discover --primes 2..10,007` is read as `2..10` and `7`, so it searches with 2 and 5 alone, and
+   ranks `2 atan(1/3) + atan(1/7)` first. The heading does show the primes, and `2..10,000` is refused.
+   Should a number with a leading zero be refused too?
+2. **An error that's almost halfway may be rounded the wrong way.** `verify "[2] + [3] + [6400000]"`
+   says "about 1.563e-7" for 1.56249999999999e-7, while `- [6400000]` gets 1.562e-7.
+3. **A formula pasted from a web page may be refused for a character that looks right.** An en dash
+   or a no-break space gets a message such as "expected +, - or the end", with a mark under it.
+4. **Long lists take much memory, which README.md doesn't mention.** Its example
+   `discover --terms 6 --top 10000000` takes 1.8 GB.
