@@ -297,6 +297,39 @@ test "a bad range or list of primes is refused" with scenarios {
   })
 }
 
+test "a thousands comma in the primes is refused if it leaves a leading zero" with scenarios {
+  command = each("factor", "discover")
+  stderr = "machin: --primes: 007 has a leading zero (a comma separates primes, not thousands)\n"
+  with_tool(() => {
+    expect run_command("{command} --primes 2..10,007") == CommandResult { exit_code: 2, stderr }
+  })
+}
+
+test "any other comma separates primes" with scenarios {
+  stdout = """
+    Primes: 2, 5, 101 (no prime 4k+3 divides any n^2+1)
+    Numbers from 2+i to 20+i that factor over them: 4
+
+     2+i = (2+i)
+     3+i = (1+i)(2-i)
+     7+i = -i(1+i)(2+i)^2
+    10+i = (10+i)
+
+    """
+  with_tool(() => {
+    expect run_command("factor --to 20 --primes 2..10,101") == CommandResult { stdout }
+  })
+}
+
+test "other options and formulas may have leading zeros" with scenarios {
+  with_tool(() => {
+    expect run_command("discover --from 02 --to 020 --terms 03 --top 05")
+      == run_command("discover --from 2 --to 20 --terms 3 --top 5")
+    expect run_command("digits --plain 04 '04[05] - [0239]'")
+      == CommandResult { stdout: "3.1415\n" }
+  })
+}
+
 test "discover ranks the formulas in the range" with scenarios {
   stdout = """
     Primes: 2, 5, 13
