@@ -297,11 +297,15 @@ test "a bad range or list of primes is refused" with scenarios {
   })
 }
 
+fn leading_zero_refusal(number: Str) -> CommandResult {
+  reason = "{number} has a leading zero (a comma separates primes, not thousands)"
+  CommandResult { exit_code: 2, stderr: "machin: --primes: {reason}\n" }
+}
+
 test "a thousands comma in the primes is refused if it leaves a leading zero" with scenarios {
   command = each("factor", "discover")
-  stderr = "machin: --primes: 007 has a leading zero (a comma separates primes, not thousands)\n"
   with_tool(() => {
-    expect run_command("{command} --primes 2..10,007") == CommandResult { exit_code: 2, stderr }
+    expect run_command("{command} --primes 2..10,007") == leading_zero_refusal("007")
   })
 }
 
@@ -464,6 +468,30 @@ test "a mistake in any list is refused as it is by itself" (lists: Lists, place:
   with_tool(() => {
     answer = run_with_lists(command, texts)
     expect answer.exit_code == 2 and answer == run_with_lists(command, [mistake])
+  })
+}
+
+// A number from 0 to 999, after some zeros.
+data Padded { zeros: Int, value: Int } where 1 <= zeros <= 30 and 0 <= value <= 999
+
+// What stands before a thousands comma is often a mistake by itself, as in "1,009" and "2..1,009".
+test "a leading zero is named wherever it stands, whatever else is wrong" (
+  lists: Lists,
+  place: u8,
+  padded: Padded,
+) with scenarios {
+  command = each("factor", "discover")
+  var texts = lists.map(items => list_text(items))
+  at = Int(place) % (texts.size + 1)
+  texts.insert(at, "")
+  with_tool(() => {
+    for sign in ["", "+"] {
+      number = "{sign}{"0".repeat(padded.zeros)}{padded.value}"
+      for shape in ["N", "N..1000", "2..N", "5, N ,13", "1,N", "2..1,N", "2..10,N", "x,N..y"] {
+        texts[at] = shape.replace("N", number)
+        expect run_with_lists(command, texts) == leading_zero_refusal(number)
+      }
+    }
   })
 }
 
