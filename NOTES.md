@@ -34,6 +34,8 @@
 - With `--from 1`, `pi/4 = atan(1/1)` is a formula too. Its measure is infinite, so it comes last.
 - A prime of the form 4k+3 is accepted and has no effect, which the heading says. A number that's no
   prime is refused, and so is a range with no prime in it.
+- In `--primes`, the first number with a leading zero is named before any other mistake. That includes
+  `+05` and `00`, but not `0`. Other options and formulas may have leading zeros.
 - `discover` and `factor` take denominators up to 2^63-1. If a combination's coefficients outgrow
   64 bits before their common factor is divided out, `discover` says so and exits with 2.
 - When `discover` finds no formula, it says how many minimal combinations add up to zero.

@@ -32,6 +32,9 @@ In `discover` and `factor`, several `--primes` mean what one would with their li
 so a prime may be in more than one, and a mistake in any is refused. The default applies only when
 there's no `--primes`. For any other option that's repeated, the last value counts.
 
+**Don't write a thousands comma in `--primes`,** since a comma always separates primes. A number with a
+leading zero is refused, which catches `2..10,007`. But `2..10,101` means `2..10` and `101`.
+
 Two measures can be exactly equal when denominators are powers of the same number, as in
 1/log 4 = 1/log 8 + 1/log 64. Then the formula with fewer terms comes first, then the one whose
 largest denominator is smaller, then the one whose second largest is, and so on. `--top` cuts the list

@@ -8,6 +8,11 @@ pub data PrimeChoice { odd: List<SplitPrime>, has_unusable: Bool }
 pub data BadPrimes { message: Text }
 
 pub fn parse_primes(list: Str) -> PrimeChoice {
+  // This comes first, since a thousands comma may spoil the item before it too, as in "2..1,009".
+  for item in list.split(',') {
+    for end in item.split_text("..") { refuse_leading_zero(end.trim()) }
+  }
+
   var chosen = Set<Small>()
   for item in list.split(',') {
     invariant every prime in chosen { is_prime_number(prime) }
@@ -18,6 +23,15 @@ pub fn parse_primes(list: Str) -> PrimeChoice {
   odd = chosen.keys().filter(prime => prime != 2).sorted()
   usable = odd.filter_map(prime => split(prime))
   PrimeChoice { odd: usable, has_unusable: usable.size < odd.size }
+}
+
+fn refuse_leading_zero(number: Str) {
+  digits = number.strip_prefix("+") else number.trim_prefix("-")
+  if digits.size > 1 and digits[0] == '0' and digits.bytes.all(byte => byte.is_digit()) {
+    fail BadPrimes {
+      message: "{number} has a leading zero (a comma separates primes, not thousands)",
+    }
+  }
 }
 
 fn primes_in(item: Str) -> List<Small> {
