@@ -198,6 +198,61 @@ test "a repair's new denominator may be of any size" with scenarios {
   })
 }
 
+test "a stray atan(1/2) is repaired" with scenarios {
+  stdout = """
+    Wrong: pi/4 = 4 atan(1/5) - atan(1/239) + atan(1/2)
+    It fails in the factors. Left uncanceled: 2+i.
+
+    Factors
+        5+i = (1+i)(3-2i)
+      239+i = i(1+i)(3-2i)^4
+        2+i = (2+i)
+
+    Powers (a conjugate's count as negative)
+      2+i (norm 5): +1 from 1/2, which LEAVES +1
+      3+2i (norm 13): -4 from 1/5, +4 from 1/239, which cancels
+
+    Product
+      (5+i)^4 (239-i) (2+i) is a positive multiple of 1+3i, on no axis or diagonal.
+
+    Error
+      The sum is too large by about 4.636e-1.
+      It's exactly pi/4 + atan(1/2).
+      Repaired: pi/4 = 4 atan(1/5) - atan(1/239)
+
+    """
+  with_tool(() => {
+    expect run_command("verify '4[5] - [239] + [2]'") == CommandResult { exit_code: 1, stdout }
+  })
+}
+
+test "a missing atan(1/2) is repaired, in digits too" with scenarios {
+  stdout = """
+    Wrong: -pi/4 = -atan(1/5) - atan(1/8)
+    It fails in the factors. Left uncanceled: 2+i.
+
+    Factors
+      5+i = (1+i)(3-2i)
+      8+i = (2-i)(3+2i)
+
+    Powers (a conjugate's count as negative)
+      2+i (norm 5): +1 from 1/8, which LEAVES +1
+      3+2i (norm 13): +1 from 1/5, -1 from 1/8, which cancels
+
+    Product
+      (5-i) (8-i) is a positive multiple of 3-i, on no axis or diagonal.
+
+    Error
+      The sum is too large by about 4.636e-1.
+      It's exactly -pi/4 + atan(1/2).
+      Repaired: -pi/4 = -atan(1/5) - atan(1/8) - atan(1/2)
+
+    """
+  with_tool(() => {
+    expect run_command("digits 20 '-pi/4 = -[5] - [8]'") == CommandResult { exit_code: 1, stdout }
+  })
+}
+
 test "there's no repair if what's missing isn't of a unit fraction" with scenarios {
   stdout = """
     Wrong: pi/4 = 4 atan(1/5) - atan(1/236)
