@@ -1,4 +1,5 @@
 import ./parse { parse_formula }
+import ./samples { TrueSum }
 
 // Returns the lines of one section of the answer to this formula.
 fn section_of(title: Str, text: Str) -> Text {
@@ -28,6 +29,36 @@ test "an error ends with the exact sum if its repair wouldn't be a formula for p
     == "The sum is too small by about 7.854e-1. / It's exactly pi/4 - atan(1/56883)."
   expect section_of("Error", "0 = [5]")
     == "The sum is too large by about 1.974e-1. / It's exactly atan(1/5)."
+}
+
+// The formula is built from a true one, so what it's off by is known without asking the program.
+test "a sum that's off its left side by any unit fraction's arctangent is told so, and repaired" (
+  sum: TrueSum,
+  far: u32,
+) {
+  truth = Formula.of(sum.identity())
+  for n in [2, 3, 4, 5, Int(far) + 6] {
+    for sign in ["+", "-"] {
+      error = section_of("Error", "{truth} {sign} [{n}]").split_text(" / ")
+      expect error.size == 3 and error[1] == "It's exactly {truth.claimed} {sign} atan(1/{n})."
+
+      repaired = parse_formula(error[2].trim_prefix("Repaired: "))
+      expect repaired.claimed == truth.claimed and repaired.judge() is :confirmed(_)
+    }
+  }
+}
+
+test "any other sum is given from the nearest multiple of pi/4, and has no repair" {
+  (formula, exactly) = each(
+    ("0 = [2]", "pi/4 - atan(1/3)"),
+    ("0 = -[2]", "-pi/4 + atan(1/3)"),
+    ("pi/3 = [1] + [2]", "pi/2 - atan(1/3)"),
+    ("3pi/4 = [1] + [2]", "pi/2 - atan(1/3)"),
+    ("9pi/4 = [1] + [2]", "pi/2 - atan(1/3)"),
+    ("-pi/4 = [3]", "atan(1/3)"),
+    ("pi/4 = [4]", "atan(1/4)"),
+  )
+  expect section_of("Error", formula).ends_with(" / It's exactly {exactly}.")
 }
 
 test "a product that's too large to work out still gets its error to four digits" {
