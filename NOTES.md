@@ -1,11 +1,7 @@
 # Notes
 
 ## Open questions about the spec
-- Should a formula get a repair when its left side is wrong too? `pi/2 = 4[5] - [238]` is exactly
-  pi/4 - atan(1/56883), so moving that term across and keeping pi/2 gives a false formula, against
-  rule 1. For now it gets no `Repaired` line. One with the true left side could be shown instead.
-- Should a formula whose left side is 0 get a repair? That of `0 = [2] - [3]` would be true, but it
-  adds up to zero, and `verify` wouldn't confirm it. By rule 2, for now it gets no `Repaired` line.
+None.
 
 ## Rules that must always hold
 1. A formula that's offered or confirmed is exactly true, full turns included.
@@ -22,6 +18,8 @@
 9. No digit ever comes from a formula that isn't exactly true.
 10. The verdict and the exit code are always those of the formula that I gave, never its repair's.
 11. A repair adds, changes or removes just one of my terms.
+12. If the sum is exactly my left side, other than 0, plus or minus a unit fraction's arctangent, and
+    there's an "It's exactly" line, I get a true repair.
 
 ## Other rules
 - A formula may give any positive multiple of pi/4, such as pi/2 or 5pi/4, and is shown with its true

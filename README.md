@@ -73,11 +73,14 @@ it really gives. The last example's answer has these lines:
       It's exactly pi/4 - atan(1/56883).
       Repaired: pi/4 = 4 atan(1/5) - atan(1/238) + atan(1/56883)
 
+The "It's exactly" line starts from the multiple of pi/4 that's nearest to the sum. But if your left
+side isn't 0, and the sum is exactly that plus or minus atan(1/2), the line says so.
+
 The last line comes when the sum is exactly your left side plus or minus the arctangent of a unit
 fraction. It's your formula with that arctangent moved across. A new denominator goes at the end.
 Otherwise the first term that has it changes, and is left out if it comes to zero. There's no repair
-if the "It's exactly" line has another multiple of pi than your left side, or if your left side is 0,
-since it wouldn't be a true formula for pi. If the product is too large to work out, there's neither
+that would need another left side, as for `pi/2 = 4[5] - [238]`, and none if your left side is 0,
+since it wouldn't be a formula for pi. If the product is too large to work out, there's neither
 that line nor a repair. No other repair is searched for. The verdict and the exit code are still
 those of the formula that you gave.
 

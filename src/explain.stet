@@ -114,7 +114,8 @@ fn error_lines(formula: Formula) -> List<Text> {
   missing = shortfall(formula)
   direction = if missing.is_negative { "large" } else { "small" }
   var lines: List<Text> = ["The sum is too {direction} by about {missing.size_text()}."]
-  sum = exact_sum(formula.terms) else return lines
+  nearest = exact_sum(formula.terms) else return lines
+  sum = nearest.restated_for(formula.claimed)
   lines.push("It's exactly {sum}.")
   if repair(formula, sum) is some(repaired) { lines.push("Repaired: {repaired}") }
   lines

@@ -49,6 +49,44 @@ pub fn exact_sum(terms: [Term]) -> ExactSum? {
   ExactSum { quarters, rest }
 }
 
+// The sum is also quarters * pi/4 + sign * atan(1/2), since its rest gains the eighth of a turn
+// that its multiple loses.
+spec fn ExactSum.is_half_away(self, quarters: Int, sign: Int) -> Bool {
+  @quarters.value() == quarters + sign
+    and @rest.value().times(Complex { x: 1, y: sign }) == Complex { x: 2, y: sign }.scaled(2)
+}
+
+// Gives the sum from the left side if it's off by atan(1/2), unless that side is 0. No other unit
+// fraction needs this, since a smaller one leaves the sum nearest to the left side already.
+pub fn ExactSum.restated_for(self, claimed: PiFraction) -> ExactSum {
+  // It's still the same sum, and it changes only to start from a left side other than 0.
+  claim result == self or any sign in [1, -1] {
+    @is_half_away(result.quarters.value(), sign)
+      and result.rest.value() == Complex { x: 2, y: sign }
+      and claimed.equals_quarters(result.quarters.value())
+      and claimed.numerator.value() != 0
+  }
+
+  claim every sign in [1, -1] {
+    quarters = @quarters.value() - sign
+    if quarters != 0 and claimed.equals_quarters(quarters) and @is_half_away(quarters, sign) {
+      result.quarters.value() == quarters
+    }
+  }
+
+  if claimed.numerator.is_zero() { return self }
+  for sign in [1, -1] {
+    // pi/4 - atan(1/3) is atan(1/2).
+    is_a_third = @rest.real.to_int() == 3 and @rest.imaginary.to_int() == -sign
+    quarters = @quarters.sub_int(sign)
+    if is_a_third and claimed.is_quarters(quarters) {
+      return ExactSum { quarters, rest: Gaussian(2, sign) }
+    }
+  }
+
+  self
+}
+
 pub ExactSum is Shown {
   fn text(self) -> Text {
     angle = "atan({@rest.imaginary.abs()}/{@rest.real})"

@@ -4,7 +4,11 @@ import ./gap { exact_sum }
 import ./parse { parse_formula }
 import ./samples { SmallSum, TrueSum, terms_of }
 
-fn repair_of(formula: Formula) -> Formula? { repair(formula, try exact_sum(formula.terms)) }
+fn sum_as_shown(formula: Formula) -> ExactSum? {
+  (try exact_sum(formula.terms)).restated_for(formula.claimed)
+}
+
+fn repair_of(formula: Formula) -> Formula? { repair(formula, try sum_as_shown(formula)) }
 
 fn repaired(text: Str) -> Text? { "{try repair_of(parse_formula(text))}" }
 
@@ -33,9 +37,15 @@ expect repaired("4[5] - [236]") is none
 
 test "a repair that would still be false isn't offered" {
   expect repaired("{each("pi/2", "9pi/4", "-pi/4", "pi/3", "0")} = 4[5] - [238]") is none
+}
 
-  // Taking atan(1/2) away would do, but the exact sum is given as pi/2 - atan(1/3).
-  expect repaired("[1] + [2]") is none
+test "atan(1/2) is added or taken away like any other arctangent" {
+  expect repaired("[1] + [2]") == "pi/4 = atan(1/1)"
+  expect repaired("[3]") == "pi/4 = atan(1/3) + atan(1/2)"
+  expect repaired("2[2] + [3]") == "pi/4 = atan(1/2) + atan(1/3)"
+
+  // The same sum is off this left side by atan(1/3).
+  expect repaired("pi/2 = 2[2] + [3]") == "pi/2 = 2 atan(1/2) + 2 atan(1/3)"
 }
 
 test "a repair that would add up to zero, or have no terms, isn't offered" {
@@ -72,8 +82,9 @@ fn repaired_by_hand(formula: Formula, exactly: Str) -> Formula? {
 
 test "a small sum is repaired as by hand, whatever its left side" (small: SmallSum) {
   terms = terms_of(small)
-  sum = exact_sum(terms) else return
-  claimed = PiFraction.of_quarters(sum.quarters.add_int(each(0, 1, -1, 8)))
+  nearest = exact_sum(terms) else return
+  claimed = PiFraction.of_quarters(nearest.quarters.add_int(each(0, 1, -1, 8)))
+  sum = nearest.restated_for(claimed)
   formula = Formula { claimed, terms }
   expect repair(formula, sum) == repaired_by_hand(formula, "{sum}")
 }
@@ -86,9 +97,7 @@ test "a true formula of any size with one arctangent too many or too few is alwa
   at = Int(place) % formula.terms.size
   denominator = formula.terms[at].denominator.add_int(each(0, 1))
   formula.terms.insert(at, Term { coefficient: Integer.from_int(each(1, -1)), denominator })
-  exact = exact_sum(formula.terms) else panic("all but one arctangent cancels")
+  exact = sum_as_shown(formula) else panic("all but one arctangent cancels")
   expect repair(formula, exact) == repaired_by_hand(formula, "{exact}")
-
-  // atan(1/2) is over pi/8, so that sum is given from the next multiple of pi/4.
-  expect (repair(formula, exact) is none) == (denominator.to_int() == 2)
+  expect repair(formula, exact) is not none
 }
