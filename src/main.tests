@@ -324,6 +324,48 @@ test "a formula that can't be read is pointed at" with scenarios {
   })
 }
 
+test "a formula may be pasted with a web page's dashes and spaces" with scenarios {
+  stdout = """
+    Confirmed: -pi/4 = atan(1/239) - 4 atan(1/5)
+
+    Factors
+      239+i = i(1+i)(3-2i)^4
+        5+i = (1+i)(3-2i)
+
+    Powers (a conjugate's count as negative)
+      3+2i (norm 13): -4 from 1/239, +4 from 1/5, which cancels
+
+    Product
+      (239+i) (5-i)^4 is a positive multiple of 1-i, at the angle 7pi/4.
+
+    Turns
+      Rational bounds add -1 full turn to that, so the sum is exactly -pi/4.
+
+    Work
+      Lehmer's measure is 1.8511: 1,000 digits take about 926 series terms.
+
+    """
+  with_tool(() => {
+    expect run_command("verify '\u{2013}pi/4\u{a0}=\u{a0}atan(1/239) \u{2014} 4\u{2009}atan(1/5)'")
+      == CommandResult { stdout }
+  })
+}
+
+test "an en dash or a no-break space doesn't spoil Machin's formula" with scenarios {
+  formula = each("4[5] \u{2013} [239]", "4[5]\u{a0}- [239]")
+  with_tool(() => {
+    expect verdict_on(formula) == (0, "Confirmed: pi/4 = 4 atan(1/5) - atan(1/239) / ")
+  })
+}
+
+test "a refusal gives the code of a character that can't be seen" with scenarios {
+  formula = "4[5]\u{200b} - [239]"
+  stderr = "machin: expected +, - or the end, but found U+200B\n  {formula}\n      ^\n"
+  with_tool(() => {
+    expect run_command("verify '{formula}'") == CommandResult { exit_code: 2, stderr }
+  })
+}
+
 test "factor lists the numbers in the range that factor completely" with scenarios {
   stdout = """
     Primes: 2, 5, 13
