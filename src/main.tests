@@ -366,6 +366,48 @@ test "a refusal gives the code of a character that can't be seen" with scenarios
   })
 }
 
+const dashes = "-\u{2010}\u{2011}\u{2012}\u{2013}\u{2014}\u{2212}"
+const spaces = " \u{a0}\u{2000}\u{2001}\u{2002}\u{2003}\u{2004}\u{2005}\u{2006}\u{2007}\u{2008}\u{2009}\u{200a}\u{202f}"
+
+// Replaces each minus sign and each space by the next of its kind, from some place in their lists.
+fn pasted(plain: Str, start: Size) -> Text {
+  var text = "", turn = start
+  for character in plain.chars {
+    if character is '-' | ' ' {
+      kind = (if character == '-' { dashes } else { spaces }).char_list()
+      text.push_char(kind[turn % kind.size])
+      turn += 1
+    } else {
+      text.push_char(character)
+    }
+  }
+
+  text
+}
+
+test "every dash and space gets the answer of a plain one, wherever it stands" with scenarios {
+  command = each("verify", "digits 5")
+  (plain, exit_code) = each(
+    (" - 1 * pi / 4 = - 4 atan ( 1 / 5 ) + acot ( 239 ) ", 0),
+    ("[ 239 ] - 4 [ 5 ] = - pi / 4 ", 0),
+    ("-pi/4 = -[2]-[3]", 0),
+    ("4[5] - [238]", 1),
+    ("- 0 = [2] - [3] - [7]", 1),
+    ("[2] - [3] - [7] = - 0 ", 1),
+    ("4[5] - [2 39]", 2),
+    ("pi = 1 6[5] - 4[239]", 2),
+    ("4[5] - - [239]", 2),
+    (" ", 2),
+  )
+  with_tool(() => {
+    expected = run_command("{command} '{plain}'").stdout
+    for start in 0..spaces.char_count() {
+      answer = run_command("{command} '{pasted(plain, start)}'")
+      expect answer.exit_code == exit_code and answer.stdout == expected
+    }
+  })
+}
+
 test "factor lists the numbers in the range that factor completely" with scenarios {
   stdout = """
     Primes: 2, 5, 13

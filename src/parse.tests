@@ -74,3 +74,54 @@ test "damaged text never panics" (position: u8, inserted: Text) {
   at = Int(position) % text.size
   _ = reread("{text[..at]}{inserted}{text[at + 1..]}")
 }
+
+// Each of these has a # where some other character is to be put.
+const spoiled: List<Text> = [
+  "#4[5]",
+  "4[5]#",
+  "π/4\u{a0}=\u{2009}4·[5]\u{2013}\u{202f}#[239]",
+  "4[5]\n\u{2014} atan#(1/239)",
+  "atan(#/5)",
+  "atan(1#5)",
+  "[\u{a0}#]",
+  "[5#]",
+  "[1] = #",
+  "[1] = π/4 #",
+]
+
+test "a refusal gives the code of the character that it marks, unless that's ASCII" (drawn: Char) {
+  for character in ['\u{80}', 'é', '\u{200b}', '\u{2013}', '\u{feff}', '😀', drawn] {
+    // In an argument, these stand for bytes that aren't UTF-8.
+    if 0x10fe80 <= Int(character) <= 0x10feff { continue }
+    for pattern in spoiled {
+      text = pattern.replace("#", "{character}")
+      _ = parse_formula(text) catch e {
+        marked = text.split_text("\n")[e.line - 1].char_list().get(e.column - 1)
+        if marked is some(found) and Int(found) > 127 {
+          expect e.message.ends_with(", but found U+{Int(found).hex(4).upper_ascii()}")
+        } else {
+          expect not e.message.contains("U+")
+        }
+
+        continue
+      }
+    }
+  }
+}
+
+test "the characters beside those dashes and spaces are neither" {
+  for character in "\u{9f}\u{a1}\u{1fff}\u{200b}\u{200f}\u{2015}\u{202e}\u{2030}".chars {
+    expect reread("[2]{character}[3]").starts_with("4: expected +, - or the end, but found U+")
+  }
+}
+
+test "a dash in the wrong place is named as it was written" {
+  expect reread("4[5]\u{a0}\u{2013}\u{2009}[\u{2014}239]")
+    == "9: expected a whole number above 0, but found U+2014"
+}
+
+test "a byte that isn't UTF-8 is no character, and has no code" {
+  expect reread(system.decode_file_name(['[', '2', ']', 0xff])) == "4: expected +, - or the end"
+  expect reread(system.decode_file_name("[2]\u{10feff}"))
+    == "4: expected +, - or the end, but found U+10FEFF"
+}
