@@ -20,6 +20,8 @@ None.
 11. A repair adds, changes or removes just one of my terms.
 12. If the sum is exactly my left side, other than 0, plus or minus a unit fraction's arctangent, and
     there's an "It's exactly" line, I get a true repair.
+13. A formula with the dashes and spaces that README.md lists gets the same standard output and exit
+    code as with plain ones.
 
 ## Other rules
 - A formula may give any positive multiple of pi/4, such as pi/2 or 5pi/4, and is shown with its true
@@ -40,6 +42,8 @@ None.
 - `verify` doesn't confirm a sum of zero, even if it's written as `0 = ...`, and exits with 1.
 - `verify` also reads `arctan`, `arccot`, `atan(1)`, `π`, `Pi`, `PI`, `−`, and `*`, `·` or `×` after a
   coefficient. One side has to be a fraction of pi or 0, and the other a sum of arctangents.
+- A refusal gives the code of the marked character as it was written, even if it's a dash that's read
+  as a minus sign. A byte that isn't UTF-8 gets no code.
 - In the work that `verify` gives, a denominator counts once, and not at all if its coefficients add
   up to zero.
 - `verify` splits off every prime up to 30,000. Larger ones may be shown multiplied together, where

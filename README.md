@@ -84,6 +84,10 @@ since it wouldn't be a formula for pi. If the product is too large to work out, 
 that line nor a repair. No other repair is searched for. The verdict and the exit code are still
 those of the formula that you gave.
 
+You can paste a formula from a web page. The dashes U+2010 to U+2014 are read as a minus sign, and
+U+00A0, U+2000 to U+200A and U+202F as a space. No space may be inside a number. If a formula is
+refused at a character outside ASCII, the message gives its code, such as `U+200B`.
+
 ## Compute digits
 
     $ machin digits 64 "4[5] - [239]"

@@ -9,6 +9,32 @@ import ./terms { Term }
 const digits = ascii_set("0123456789")
 
 pub fn parse_formula(text: Str) -> Formula {
+  var plain = ""
+  for character in text.chars { plain.push_char(read_as(character)) }
+  parse_plain(plain) catch e {
+    // The same character may be at another offset in the text as it was written.
+    var written = scan.new(text)
+    for _ in plain[..e.offset].chars { _ = written.next() }
+    fail written.error("{e.message}{code_of_first(written.rest)}")
+  }
+}
+
+// Typeset formulas have dashes and spaces of many widths.
+fn read_as(character: Char) -> Char {
+  match character {
+    '\u{2010}'..='\u{2014}' | '\u{2212}' => '-'
+    '\u{a0}' | '\u{2000}'..='\u{200a}' | '\u{202f}' => ' '
+    else => character
+  }
+}
+
+// Names a character outside ASCII, which may be invisible. A byte that isn't UTF-8 has no code.
+fn code_of_first(text: Str) -> Text {
+  some((character, _)) = system.raw_name_bytes(text).decode_char(0) else return ""
+  if Int(character) < 128 { "" } else { ", but found U+{Int(character).hex(4).upper_ascii()}" }
+}
+
+fn parse_plain(text: Str) -> Formula {
   var scanner = scan.new(text)
   left = eat_pi_fraction(edit scanner)
   if left is not none { scanner.expect_token("=") }
@@ -92,7 +118,7 @@ fn eat_coefficient(edit scanner: Scanner, sign: Int) -> Integer {
 }
 
 fn eat_sign(edit scanner: Scanner) -> Int? {
-  if scanner.eat_token("+") { 1 } else if eat_any(edit scanner, ["-", "−"]) { -1 } else { none }
+  if scanner.eat_token("+") { 1 } else if scanner.eat_token("-") { -1 } else { none }
 }
 
 fn eat_number(edit scanner: Scanner) -> Integer? {
