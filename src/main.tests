@@ -279,6 +279,67 @@ test "there's no repair if what's missing isn't of a unit fraction" with scenari
   })
 }
 
+test "an error that's just under halfway is rounded down" with scenarios {
+  stdout = """
+    Wrong: pi/4 = atan(1/2) + atan(1/3) + atan(1/6400000)
+    It fails in the factors. Left uncanceled: 35+2i, 182262+10415i.
+
+    Factors
+            2+i = (2+i)
+            3+i = (1+i)(2-i)
+      6400000+i = (35-2i)(182262+10415i)
+
+    Powers (a conjugate's count as negative)
+      2+i (norm 5): +1 from 1/2, -1 from 1/3, which cancels
+      35+2i (norm 1229): -1 from 1/6400000, which LEAVES -1
+      182262+10415i (norm 33327908869): +1 from 1/6400000, which LEAVES +1
+
+    Product
+      (2+i) (3+i) (6400000+i) is a positive multiple of 6399999+6400001i, on no axis or diagonal.
+
+    Error
+      The sum is too large by about 1.562e-7.
+      It's exactly pi/4 + atan(1/6400000).
+      Repaired: pi/4 = atan(1/2) + atan(1/3)
+
+    """
+  with_tool(() => {
+    expect run_command("verify '[2] + [3] + [6400000]'") == CommandResult { exit_code: 1, stdout }
+  })
+}
+
+test "an error that's just over halfway is rounded up" with scenarios {
+  stdout = """
+    Wrong: pi/4 = atan(1/2) + atan(1/3) - atan(1/6400000) - atan(1/100000000000000000000)
+    It fails in the factors. Left uncanceled: 4+i, 35+2i, 182262+10415i, 23529411764705882353+5882352941176470588i.
+
+    Factors
+                          2+i = (2+i)
+                          3+i = (1+i)(2-i)
+                    6400000+i = (35-2i)(182262+10415i)
+      100000000000000000000+i = (4+i)(23529411764705882353-5882352941176470588i)
+
+    Powers (a conjugate's count as negative)
+      2+i (norm 5): +1 from 1/2, -1 from 1/3, which cancels
+      4+i (norm 17): -1 from 1/100000000000000000000, which LEAVES -1
+      35+2i (norm 1229): +1 from 1/6400000, which LEAVES +1
+      182262+10415i (norm 33327908869): -1 from 1/6400000, which LEAVES -1
+      23529411764705882353+5882352941176470588i (norm 588235294117647058823529411764705882353): +1 from 1/100000000000000000000, which LEAVES +1
+
+    Product
+      (2+i) (3+i) (6400000-i) (100000000000000000000-i) is a positive multiple of 640000100000000000006399999+639999899999999999993599999i, on no axis or diagonal.
+
+    Error
+      The sum is too small by about 1.563e-7.
+      It's exactly pi/4 - atan(100000000000006400000/639999999999999999999999999).
+
+    """
+  with_tool(() => {
+    expect run_command("verify '[2] + [3] - [6400000] - [100000000000000000000]'")
+      == CommandResult { exit_code: 1, stdout }
+  })
+}
+
 test "a repair is confirmed when it's pasted into verify" with scenarios {
   formula = each("4[5] - [238]", "[2]", "[5] - [239] + 4[5]", "0[9] - 8[5] + [239] = -2pi/4")
   with_tool(() => {
