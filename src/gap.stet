@@ -1,11 +1,11 @@
 // Says how far a wrong formula is from the truth.
-import big { Integer }
+import big { Integer, power }
 import ./complex { Complex, is_positive_multiple }
 import ./formula { Formula, PiFraction }
 import ./gaussian { Gaussian }
 import ./identity { split_turns }
 import ./product { coefficient_bits, reduced_product, whole_product }
-import ./series { is_near }
+import ./series { Fraction, Length, is_near, quarter_pi_series, sum_series }
 import ./terms { Term }
 import ./turns { count_quarters, shortfall_bounds }
 
@@ -99,14 +99,44 @@ pub ExactSum is Shown {
   }
 }
 
-// A number in scientific notation, with four digits of which the first isn't zero.
-pub data Estimate { is_negative: Bool, digits: Text, exponent: Int }
+// A number in scientific notation, whose size is digits / 1000 * 10^exponent.
+pub data Estimate { is_negative: Bool, digits: Int, exponent: Int } where 1000 <= digits <= 9999
 
-pub fn Estimate.size_text(self) -> Text { "{@digits[..1]}.{@digits[1..]}e{@exponent}" }
+pub fn Estimate.size_text(self) -> Text {
+  "{@digits / 1000}.{(@digits % 1000).zero_pad(3)}e{@exponent}"
+}
+
+// No other number of four digits is nearer to x. Below 1.000 they're ten times as close together.
+spec fn Estimate.is_nearest_to(self, x: Fraction) -> Bool {
+  // size / unit counts hundredths of the last digit. A power is 1 if its exponent is negative.
+  size = (if @is_negative { -x.top } else { x.top }) * power(10, 5 - @exponent)
+  unit = x.bottom * power(10, @exponent - 5)
+  below = if @digits == 1000 { 5 } else { 50 }
+  x.bottom > 0 and (100 * @digits - below) * unit <= size <= (100 * @digits + 50) * unit
+}
+
+// The formula's fraction of pi minus its sum, with each series cut off at `length`.
+spec fn shortfall_series(formula: Formula, length: Int) -> Fraction {
+  (numerator, denominator) =
+    (formula.claimed.numerator.value(), formula.claimed.denominator.value())
+  multiplied = quarter_pi_series(length)
+    .times(4 * numerator)
+    .plus(sum_series(formula.terms, length).times(-denominator))
+  Fraction { top: multiplied.top, bottom: multiplied.bottom * denominator }
+}
+
+spec fn Estimate.is_right_from(self, formula: Formula, start: Length) -> Bool {
+  every length: Length {
+    if length.count >= start.count { @is_nearest_to(shortfall_series(formula, length.count)) }
+  }
+}
 
 // Returns the formula's fraction of pi minus its sum, however small that is. The formula has to be
 // false, or no precision would be enough.
 pub fn shortfall(formula: Formula) -> Estimate {
+  // It has the true error's sign and nearest four digits, however close that is to halfway.
+  claim any start: Length { result.is_right_from(formula, start) }
+
   PiFraction { numerator, denominator } = formula.claimed
   var bits: Size = coefficient_bits(formula.terms) + 64
   loop {
@@ -131,7 +161,7 @@ fn estimate(numerator: Integer, denominator: Integer) -> Estimate {
   first_five = digits[..5].to_int() else panic("they're digits")
 
   // Rounding may carry into a fifth digit.
-  rounded = "{(first_five + 5) / 10}"
-  exponent = digits.size - 1 - places + rounded.size - 4
-  Estimate { is_negative: numerator.negative, digits: rounded[..4], exponent }
+  (rounded, carry) = if first_five < 99_995 { ((first_five + 5) / 10, 0) } else { (1000, 1) }
+  exponent = digits.size - 1 - places + carry
+  Estimate { is_negative: numerator.negative, digits: rounded, exponent }
 }

@@ -35,6 +35,22 @@ test "an error has four right digits, however many bits it takes to see it" {
   }
 }
 
+// An error halfway from these four digits to the next, in units of 10^-zeros.
+data Halfway { digits: Int, zeros: Int } where 1000 <= digits <= 9999 and 6 <= zeros <= 100
+
+// c atan(1/n) is less than c/n by about c/3n^3, and adding atan(1/n^2) more than makes up for that.
+test "an error is rounded to the nearer side, however close it is to halfway" (halfway: Halfway) {
+  digits = each(halfway.digits, 1000, 9999)
+  (sign, shown_sign) = each(("-", ""), ("+", "-"))
+  zeros = "0".repeat(halfway.zeros)
+  under = "4[5] - [239] {sign} {digits}5[1{zeros}]"
+  over = "{under} {sign} [1{zeros}{zeros}]"
+  for (formula, rounded) in [(under, "{digits}"), (over, "{digits + 1}")] {
+    exponent = rounded.size - halfway.zeros
+    expect short_by(formula) == "{shown_sign}{rounded[..1]}.{rounded[1..4]}e{exponent}"
+  }
+}
+
 expect estimate_of(1, 9) == "1.111e-1"
 expect estimate_of(99_994, 1) == "9.999e4"
 expect estimate_of(99_995, 1) == "1.000e5"
