@@ -22,6 +22,7 @@ None.
     there's an "It's exactly" line, I get a true repair.
 13. A formula with the dashes and spaces that README.md lists gets the same standard output and exit
     code as with plain ones.
+14. An error's four digits are the true error's, correctly rounded.
 
 ## Other rules
 - A formula may give any positive multiple of pi/4, such as pi/2 or 5pi/4, and is shown with its true

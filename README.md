@@ -144,7 +144,9 @@ than pi/4 away from it. It's proved that only one k can do both. These textbook 
 - The only fractions of pi with a rational tangent are the multiples of pi/4.
 
 Digits are said to be pi's if a true formula's series give them at every length from some point on.
-That also assumes that pi is irrational, so that it isn't exactly where the last place changes.
+That also assumes that pi is irrational, so that it isn't exactly where the last place changes. An
+error's four digits are said to be true in the same way, and no error is exactly halfway, since it's
+irrational too.
 
 The order of ties assumes that two measures are exactly equal only through denominators that are
 powers of the same number.
@@ -160,7 +162,7 @@ formula, a table or digits. That a command ends, and doesn't crash, is only test
 | `verify` confirms every true formula for pi, however large, and nothing else. Full turns count, and a sum of zero is never confirmed. It exits with 0 only if your formula is true, whatever its repair. | |
 | The verdict names the step that fails: the factors don't cancel, the sum is zero, or it's another multiple of pi/4, and which. | Which factors are left over. |
 | Each n+i is the product of the factors that are found for it. | That those are primes. `verify` may leave large ones multiplied together. |
-| A wrong formula's error lies between the two bounds that are computed for it. | Turning those into four digits, and "too large" or "too small". |
+| The sign and the four digits that are computed for a wrong formula's error are the true error's, rounded to the nearest, however close it is to halfway. | Writing them out, and "too large" or "too small". |
 | The multiple of pi/4 and the remaining angle in an "It's exactly" line add up to your sum. | When that line is given, and writing the angle as an arctangent. |
 | A repair keeps your left side, and adds, changes or removes just one term. The others stay in their order. | That a repair comes whenever one is due, and which term it changes. That it's true is checked on every call. |
 | Every discovered formula is true, full turns included, and its multiple of pi is positive. | That no denominator could be left out of it. |

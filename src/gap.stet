@@ -5,9 +5,11 @@ import ./formula { Formula, PiFraction }
 import ./gaussian { Gaussian }
 import ./identity { split_turns }
 import ./product { coefficient_bits, reduced_product, whole_product }
-import ./series { Fraction, Length, is_near, quarter_pi_series, sum_series }
+import ./series { Fraction, Interval, Length, is_near, quarter_pi_series, sum_series }
 import ./terms { Term }
-import ./turns { count_quarters, shortfall_bounds }
+import ./turns { count_quarters, floor_div, shortfall_bounds }
+
+part proofs/gap
 
 // Stands for quarters * pi/4 plus the angle of `rest`, which is less than pi/4 either way.
 pub data ExactSum { quarters: Integer, rest: Gaussian }
@@ -117,12 +119,15 @@ spec fn Estimate.is_nearest_to(self, x: Fraction) -> Bool {
 
 // The formula's fraction of pi minus its sum, with each series cut off at `length`.
 spec fn shortfall_series(formula: Formula, length: Int) -> Fraction {
-  (numerator, denominator) =
-    (formula.claimed.numerator.value(), formula.claimed.denominator.value())
-  multiplied = quarter_pi_series(length)
-    .times(4 * numerator)
-    .plus(sum_series(formula.terms, length).times(-denominator))
-  Fraction { top: multiplied.top, bottom: multiplied.bottom * denominator }
+  multiplied = multiplied_shortfall(formula, length)
+  Fraction { top: multiplied.top, bottom: multiplied.bottom * formula.claimed.denominator.value() }
+}
+
+// The same, times the denominator of the fraction of pi.
+spec fn multiplied_shortfall(formula: Formula, length: Int) -> Fraction {
+  quarter_pi_series(length)
+    .times(4 * formula.claimed.numerator.value())
+    .plus(sum_series(formula.terms, length).times(-formula.claimed.denominator.value()))
 }
 
 spec fn Estimate.is_right_from(self, formula: Formula, start: Length) -> Bool {
@@ -141,27 +146,46 @@ pub fn shortfall(formula: Formula) -> Estimate {
   var bits: Size = coefficient_bits(formula.terms) + 64
   loop {
     bounds = shortfall_bounds(formula.terms, numerator, denominator, bits)
-    width = bounds.high.sub(bounds.low)
-    if width.mul_int(1_000_000_000).compare(bounds.low.abs()) < 0 {
-      return estimate(bounds.low, denominator.shl(bits))
+    unit = denominator.shl(bits)
+    if bounds.low.sign() * bounds.high.sign() > 0 {
+      rounded = estimate(bounds.low, unit)
+      if rounded == estimate(bounds.high, unit) {
+        proof ends_round_alike(rounded, formula, bounds.at(bits), Length { count: bits })
+        return rounded
+      }
     }
 
+    // The error is near zero or halfway. It's irrational, so it isn't exactly either.
     bits *= 2
   }
 }
 
 fn estimate(numerator: Integer, denominator: Integer) -> Estimate {
   require not numerator.is_zero() and denominator.sign() > 0
+  claim result.is_nearest_to(Fraction { top: numerator.value(), bottom: denominator.value() })
 
-  // The quotient has at least five digits with this many places.
-  places = denominator.decimal().size + 4
-  scaled = numerator.abs().mul(Integer.from_int(10).pow(places))
-  quotient = scaled.div_rounded(denominator, :down) else panic("the denominator is positive")
-  digits = quotient.decimal()
-  first_five = digits[..5].to_int() else panic("they're digits")
+  // The quotient isn't zero with this many places.
+  places = denominator.decimal().size
+  exponent = shifted(numerator.abs(), denominator, places).decimal().size - 1 - places
+  first_five = shifted(numerator.abs(), denominator, 4 - exponent).to_int() else panic("it's small")
+  if not 10_000 <= first_five <= 99_999 { panic("the exponent leaves five digits") }
 
   // Rounding may carry into a fifth digit.
-  (rounded, carry) = if first_five < 99_995 { ((first_five + 5) / 10, 0) } else { (1000, 1) }
-  exponent = digits.size - 1 - places + carry
-  Estimate { is_negative: numerator.negative, digits: rounded, exponent }
+  (digits, carry) = if first_five < 99_995 { ((first_five + 5) / 10, 0) } else { (1000, 1) }
+  rounded = Estimate { is_negative: numerator.negative, digits, exponent: exponent + carry }
+  proof fifth_digit_decides(rounded, numerator.value(), denominator.value(), first_five, exponent)
+  rounded
+}
+
+// Returns numerator / denominator * 10^places, rounded down. The places may be negative.
+fn shifted(numerator: Integer, denominator: Integer, places: Int) -> Integer {
+  spec top = numerator.value() * power(10, places)
+  spec bottom = denominator.value() * power(10, -places)
+  claim if denominator.value() > 0 {
+    result.value() * bottom <= top < (result.value() + 1) * bottom
+  }
+
+  scale = Integer.from_int(10).pow(places.abs())
+  if places < 0 { return floor_div(numerator, denominator.mul(scale)) }
+  floor_div(numerator.mul(scale), denominator)
 }

@@ -1,0 +1,84 @@
+// Why an error's four digits are the nearest, both to its bounds and to all that lies between them.
+part of gap
+
+proof fn fifth_digit_decides(
+  rounded: Estimate,
+  top: Int,
+  bottom: Int,
+  first_five: Int,
+  exponent: Int,
+) {
+  spec size = top.abs() * power(10, 4 - exponent)
+  spec unit = bottom * power(10, exponent - 4)
+
+  require bottom > 0 and rounded.is_negative == (top < 0)
+  require 10_000 <= first_five <= 99_999 and first_five * unit <= size < (first_five + 1) * unit
+  require if first_five < 99_995 {
+    rounded.digits == (first_five + 5) / 10 and rounded.exponent == exponent
+  } else {
+    rounded.digits == 1000 and rounded.exponent == exponent + 1
+  }
+
+  claim rounded.is_nearest_to(Fraction { top, bottom })
+
+  prove unit > 0
+  if first_five < 99_995 {
+    below = if rounded.digits == 1000 { 5 } else { 50 }
+    prove (100 * rounded.digits - below) * unit <= 10 * size <= (100 * rounded.digits + 50) * unit
+    if exponent <= 4 {
+      prove top.abs() * power(10, 5 - exponent) == 10 * size
+        and bottom * power(10, exponent - 5) == unit
+    } else {
+      prove top.abs() * power(10, 5 - exponent) == size
+        and 10 * (bottom * power(10, exponent - 5)) == unit
+    }
+  } else {
+    prove 99_995 * unit <= size <= 100_050 * unit
+  }
+}
+
+proof fn ends_round_alike(rounded: Estimate, formula: Formula, bounds: Interval, start: Length) {
+  spec denominator = formula.claimed.denominator.value()
+
+  require bounds.unit > 0
+  require rounded.is_nearest_to(Fraction { top: bounds.low, bottom: denominator * bounds.unit })
+  require rounded.is_nearest_to(Fraction { top: bounds.high, bottom: denominator * bounds.unit })
+  require every length: Length {
+    if length.count >= start.count { bounds.contains(multiplied_shortfall(formula, length.count)) }
+  }
+
+  claim rounded.is_right_from(formula, start)
+
+  prove every length: Length {
+    if length.count >= start.count {
+      rounded.is_nearest_to(shortfall_series(formula, length.count))
+    }
+  } by {
+    rounds_between(rounded, bounds, multiplied_shortfall(formula, length.count), denominator)
+  }
+}
+
+proof fn rounds_between(rounded: Estimate, bounds: Interval, x: Fraction, divisor: Int) {
+  require bounds.unit > 0 and divisor > 0 and bounds.contains(x)
+  require rounded.is_nearest_to(Fraction { top: bounds.low, bottom: divisor * bounds.unit })
+  require rounded.is_nearest_to(Fraction { top: bounds.high, bottom: divisor * bounds.unit })
+  claim rounded.is_nearest_to(Fraction { top: x.top, bottom: x.bottom * divisor })
+
+  scale = (if rounded.is_negative { -1 } else { 1 }) * power(10, 5 - rounded.exponent)
+  unit = divisor * power(10, rounded.exponent - 5)
+  below = if rounded.digits == 1000 { 5 } else { 50 }
+  series.intervals_scale(bounds, x, scale)
+  ends_decide(
+    bounds.times(scale),
+    x.times(scale),
+    (100 * rounded.digits - below) * unit,
+    (100 * rounded.digits + 50) * unit,
+  )
+}
+
+// What holds at the ends of an interval holds between them.
+proof fn ends_decide(interval: Interval, x: Fraction, least: Int, most: Int) {
+  require interval.unit > 0 and interval.contains(x)
+  require least * interval.unit <= interval.low and interval.high <= most * interval.unit
+  claim least * x.bottom <= x.top <= most * x.bottom
+}
