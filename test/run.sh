@@ -46,7 +46,10 @@ if [ -w /dev/full ]; then
   expect_exit 3 sh -c '"$PROGRAM" digits --plain 100 > /dev/full'
   expect_exit 3 sh -c '"$PROGRAM" digits 100 "4[5]" > /dev/full'
   expect_exit 3 sh -c '"$PROGRAM" digits --plain 100 "4[5]" 2> /dev/full'
+  expect_exit 3 sh -c '"$PROGRAM" --help > /dev/full'
 fi
+
+expect_exit 3 sh -c '"$PROGRAM" --help >&-'
 
 # Euler's sum of atan(1/(n^2+n+1)) gives pi/4 at any length. This takes a few seconds.
 terms=$(seq 20000 | awk '{ printf "[%d] + ", $1 * $1 + $1 + 1 }')
