@@ -55,6 +55,9 @@ const bad_usage: u8 = 2
 const lost_output: u8 = 3
 
 fn main() -> u8 {
+  // All output goes through `print`, which gives the right exit code if it's lost.
+  claim never uses Stdout except [print]
+
   command = cli.read<Command>("machin") catch e { return cli.report(e) }
   match command {
     :discover(options) => discover(options)

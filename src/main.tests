@@ -974,3 +974,36 @@ test "the places have to be a whole number from 0 to ten million" with scenarios
     expect answer.exit_code == 2 and answer.stdout == "" and answer.stderr != ""
   })
 }
+
+test "help keeps its text, however it's asked for" with scenarios {
+  overview = """
+    usage: machin COMMAND
+    Discovers and verifies exact formulas for pi from arctangents of unit fractions.
+      discover                    find the formulas that need the least work
+      factor                      list the numbers n+i that factor over the primes
+      verify FORMULA...           confirm a formula, such as "pi/4 = 4 atan(1/5) - atan(1/239)"
+      digits PLACES [FORMULA...]  compute pi from a formula
+      -h, --help
+
+    """
+  digits = """
+    usage: machin digits [options] PLACES [FORMULA...]
+    compute pi from a formula
+      --plain  print only the digits, on one line
+      -h, --help
+
+    """
+  (command, stdout) = each(("", overview), ("digits", digits))
+  with_tool(() => {
+    for line in ["{command} --help", "{command} -h", "help {command}"] {
+      expect run_command(line) == CommandResult { stdout }
+    }
+  })
+}
+
+test "a mistake in the command line points to the help" with scenarios {
+  stderr = "machin: unknown command nope (see --help)\n"
+  with_tool(() => {
+    expect run_command("help nope") == CommandResult { exit_code: 2, stderr }
+  })
+}

@@ -46,10 +46,26 @@ if [ -w /dev/full ]; then
   expect_exit 3 sh -c '"$PROGRAM" digits --plain 100 > /dev/full'
   expect_exit 3 sh -c '"$PROGRAM" digits 100 "4[5]" > /dev/full'
   expect_exit 3 sh -c '"$PROGRAM" digits --plain 100 "4[5]" 2> /dev/full'
-  expect_exit 3 sh -c '"$PROGRAM" --help > /dev/full'
 fi
 
-expect_exit 3 sh -c '"$PROGRAM" --help >&-'
+# Takes a command line that succeeds if its output can be written.
+expect_lost_output() {
+  expect_exit 0 "$PROGRAM" "$@"
+  expect_exit 3 sh -c '"$PROGRAM" "$@" >&-' sh "$@"
+  expect_text err 'the output is incomplete'
+  if [ -w /dev/full ]; then expect_exit 3 sh -c '"$PROGRAM" "$@" > /dev/full' sh "$@"; fi
+}
+
+for command in '' discover factor verify digits; do
+  expect_lost_output $command --help
+  expect_lost_output $command -h
+  expect_lost_output help $command
+done
+
+expect_lost_output discover --to 10
+expect_lost_output factor --to 10
+expect_lost_output verify '[1]'
+expect_lost_output digits 10
 
 # Euler's sum of atan(1/(n^2+n+1)) gives pi/4 at any length. This takes a few seconds.
 terms=$(seq 20000 | awk '{ printf "[%d] + ", $1 * $1 + $1 + 1 }')
