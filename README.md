@@ -130,7 +130,8 @@ These times are from one core. A formula with many more terms takes longer.
 ## Exit codes
 
 The exit code is 0 for success, 1 if no formula was found or yours isn't confirmed, 2 for a mistake
-in the command line or digits that need atan(1/1), and 3 if the output couldn't be written.
+in the command line or digits that need atan(1/1), and 3 if the output couldn't be written, even
+if it's only the help.
 
 ## How sure it is
 

@@ -58,7 +58,11 @@ fn main() -> u8 {
   // All output goes through `print`, which gives the right exit code if it's lost.
   claim never uses Stdout except [print]
 
-  command = cli.read<Command>("machin") catch e { return cli.report(e) }
+  command = cli.parse<Command>("machin", Env.args().map(argument => argument[..])) catch e {
+    if e.reason is not :help { return io.report(bad_usage, "machin: {e} (see --help)") }
+    return print(e.help.map(line => "{line.unquoted()}\n").join(""), success)
+  }
+
   match command {
     :discover(options) => discover(options)
     :factor(options) => factor(options)
