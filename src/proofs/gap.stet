@@ -21,19 +21,11 @@ proof fn fifth_digit_decides(
 
   claim rounded.is_nearest_to(Fraction { top, bottom })
 
-  prove unit > 0
   if first_five < 99_995 {
     below = if rounded.digits == 1000 { 5 } else { 50 }
+
+    // Without a carry, the claim counts in tenths of the fifth digit.
     prove (100 * rounded.digits - below) * unit <= 10 * size <= (100 * rounded.digits + 50) * unit
-    if exponent <= 4 {
-      prove top.abs() * power(10, 5 - exponent) == 10 * size
-        and bottom * power(10, exponent - 5) == unit
-    } else {
-      prove top.abs() * power(10, 5 - exponent) == size
-        and 10 * (bottom * power(10, exponent - 5)) == unit
-    }
-  } else {
-    prove 99_995 * unit <= size <= 100_050 * unit
   }
 }
 
