@@ -174,6 +174,7 @@ formula, a table or digits. That a command ends, and doesn't crash, is only test
 | The step that cuts a list of formulas down to `--top` keeps those that come first. | That the search as a whole misses no cheaper formula, and says that there's none only when that's so. |
 | The digits that `digits` computes are pi's, cut off at the place that was asked for, whatever the formula and however many nines or zeros follow. | |
 | `digits` computes none, and doesn't exit with 0, unless your formula is exactly true. | That every true formula gets its digits, unless it needs atan(1/1). |
+| Everything that goes to standard output, help included, goes through one function. | That it gives exit code 3 when the output is lost. |
 | A series' count is exactly how many of its terms change pi by at least a given amount. | That the amount is one unit in the last place. Also merging repeated denominators, the total and the estimate. |
 
 The search is compared with trying every subset, with a search that skips nothing for being too much
@@ -182,13 +183,15 @@ numbers. A million and ten million places are compared with those from the Chudn
 
 Tests also show that a long list of formulas, or the answer to a sum of many terms, takes time roughly
 in proportion to its length. That doesn't hold for denominators with tens of thousands of digits,
-where `verify` can take half a minute or more.
+where `verify` can take half a minute or more. It's slower if the error is also almost halfway from
+one last digit to the next, since that takes more precision to round.
 
 ### Checked on every call
 
 The program stops if any of these fails:
 - The count of turns agrees with the direction of the product.
 - In `verify`, the factors cancel exactly when the product says so.
+- The exponent that's found for an error leaves just five digits to round.
 - A repair is verified before it's shown, and is a true formula for pi.
 - In `digits`, the formula with its repeated denominators collected is verified again, and gives the
   same multiple of pi.
