@@ -4,25 +4,23 @@
 None.
 
 ## Rules that must always hold
-1. A formula that's offered or confirmed is exactly true, full turns included.
-2. A combination that adds up to zero is never offered or confirmed as a formula for pi.
-3. A true formula is never called wrong, and a wrong one is shown exactly where it fails.
-4. A discovered formula uses only the denominators and the primes that I chose, apart from 2.
-5. Formulas are listed from least work to most, none twice, and no cheaper minimal one is left out.
-6. No prime that I name is dropped, whichever `--primes` it is in.
-7. Formulas that are exactly the same work are in this order, whatever the rounding: the one with
-   fewer terms first, then the one whose largest denominator is smaller, then its second largest,
-   and so on. The same order decides which of them `--top` cuts off.
-8. Every digit that's printed is a true digit of pi, whatever the formula, and however many nines or
-   zeros follow the last place.
-9. No digit ever comes from a formula that isn't exactly true.
-10. The verdict and the exit code are always those of the formula that I gave, never its repair's.
-11. A repair adds, changes or removes just one of my terms.
-12. If the sum is exactly my left side, other than 0, plus or minus a unit fraction's arctangent, and
-    there's an "It's exactly" line, I get a true repair.
-13. A formula with the dashes and spaces that README.md lists gets the same standard output and exit
-    code as with plain ones.
-14. An error's four digits are the true error's, correctly rounded.
+1. A formula that's discovered, confirmed or offered as a repair is exactly true, full turns included,
+   and doesn't add up to zero.
+2. A true formula is never called wrong, and a wrong one is shown exactly where it fails. An error's
+   four digits are the true error's, correctly rounded.
+3. A discovered formula uses only the denominators and the primes that I chose, apart from 2. No prime
+   that I name is dropped, whichever `--primes` it is in.
+4. Formulas are listed from least work to most, none twice, and no cheaper minimal one is left out.
+   Of two that are exactly the same work, whatever the rounding, the one with fewer terms is first,
+   then the one whose largest denominator is smaller, then its second largest, and so on. `--top` cuts
+   the list off in that same order.
+5. Every digit that's printed comes from a formula that's exactly true, and is a true digit of pi,
+   however many nines or zeros follow the last place.
+6. If the sum is exactly my left side, other than 0, plus or minus a unit fraction's arctangent, and
+   there's an "It's exactly" line, I get a repair. A repair adds, changes or removes just one of my
+   terms, and the verdict and the exit code stay those of the formula that I gave.
+7. A formula with the dashes and spaces that README.md lists gets the same standard output and exit
+   code as with plain ones.
 
 ## Other rules
 - A formula may give any positive multiple of pi/4, such as pi/2 or 5pi/4, and is shown with its true
@@ -36,7 +34,7 @@ None.
 - A prime of the form 4k+3 is accepted and has no effect, which the heading says. A number that's no
   prime is refused, and so is a range with no prime in it.
 - In `--primes`, the first number with a leading zero is named before any other mistake. That includes
-  `+05` and `00`, but not `0`. Other options and formulas may have leading zeros.
+  `+05` and `00`, but not `0`.
 - `discover` and `factor` take denominators up to 2^63-1. If a combination's coefficients outgrow
   64 bits before their common factor is divided out, `discover` says so and exits with 2.
 - When `discover` finds no formula, it says how many minimal combinations add up to zero.
@@ -49,8 +47,6 @@ None.
   up to zero.
 - `verify` splits off every prime up to 30,000. Larger ones may be shown multiplied together, where
   every term has them in the same proportion.
-- If a wrong formula's product is too large to work out, its error is given only to four digits.
-- A repair counts as an offered formula, so it's shown only if `verify` would confirm it.
 - A term that I wrote with the coefficient 0 stays in a repair, and counts as having its denominator.
 - `digits` uses its default formula only if no argument follows PLACES. An empty one is refused, as
   in `verify`.
