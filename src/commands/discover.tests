@@ -48,6 +48,26 @@ test "atan(1/1) is listed last, since its work is endless" with scenarios {
   })
 }
 
+test "the columns widen to hold an endless formula's work" with scenarios {
+  stdout = """
+    Primes: 2, 5
+    Numbers from 1+i to 7+i that factor over them: 4
+
+    rank   measure     work  formula
+       1    3.2792    1,640  pi/4 = 2 atan(1/3) + atan(1/7)
+       2    4.5052    2,253  pi/4 = 2 atan(1/2) - atan(1/7)
+       3    5.4178    2,709  pi/4 = atan(1/2) + atan(1/3)
+       4  Infinity  endless  pi/4 = atan(1/1)
+
+    Each was verified by exact multiplication and a count of turns. The measure is Lehmer's, and
+    the work is about how many series terms give 1,000 digits.
+
+    """
+  with_tool(() => {
+    expect run_command("discover --from 1 --to 7 --primes 5") == CommandResult { stdout }
+  })
+}
+
 test "every formula that's discovered is confirmed when it's pasted into verify" with scenarios {
   (options, count) = each(
     ("--from 1 --to 60 --primes 5,13", 23),
@@ -126,6 +146,22 @@ test "discover says so when all that cancels adds up to zero" with scenarios {
     """
   with_tool(() => {
     expect run_command("discover --from 12 --to 41 --primes 5,13,17,29 --terms 3")
+      == CommandResult { exit_code: 1, stdout }
+  })
+}
+
+test "discover counts each combination that adds up to zero" with scenarios {
+  stdout = """
+    Primes: 2, 5, 13, 17
+    Numbers from 13+i to 100+i that factor over them: 6
+
+    There's no formula for pi with at most 3 terms.
+    Combinations that cancel but add up to zero: 2
+    Try a wider range, more primes or more terms.
+
+    """
+  with_tool(() => {
+    expect run_command("discover --from 13 --to 100 --primes 5,13,17 --terms 3")
       == CommandResult { exit_code: 1, stdout }
   })
 }

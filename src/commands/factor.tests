@@ -41,3 +41,14 @@ test "factor takes several lists, which may share a prime" with scenarios {
     expect run_command("factor --primes 13..17 --to 30 --primes=5,13") == CommandResult { stdout }
   })
 }
+
+test "factor succeeds with just its heading if no number factors" with scenarios {
+  stdout = """
+    Primes: 2, 5, 13
+    Numbers from 240+i to 1000+i that factor over them: 0
+
+    """
+  with_tool(() => {
+    expect run_command("factor --from 240 --to 1000 --primes 5,13") == CommandResult { stdout }
+  })
+}

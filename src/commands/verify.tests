@@ -37,6 +37,28 @@ test "a true formula is confirmed, step by step" with scenarios {
   })
 }
 
+test "a true formula with atan(1/1) is confirmed, though it's too slow to use" with scenarios {
+  stdout = """
+    Confirmed: pi = 4 atan(1/1)
+
+    Factors
+      1+i = (1+i)
+
+    Product
+      (1+i)^4 is a positive multiple of -1, at the angle pi.
+
+    Turns
+      Rational bounds add 0 full turns to that, so the sum is exactly pi.
+
+    Work
+      The series for atan(1/1) is too slow to use.
+
+    """
+  with_tool(() => {
+    expect run_command("verify '4*arctan(1) = Pi'") == CommandResult { stdout }
+  })
+}
+
 test "a wrong formula is shown the factors that are left, and its error" with scenarios {
   stdout = """
     Wrong: pi/4 = 4 atan(1/5) - atan(1/238)
@@ -90,7 +112,105 @@ test "a formula whose factors cancel can still fail, and is told where" with sce
   })
 }
 
-// ---- Rounding an error ----
+test "a left side that's no multiple of pi/4 fails in the angle" with scenarios {
+  stdout = """
+    Wrong: pi/3 = 4 atan(1/5) - atan(1/239)
+    It fails in the angle. The sum is exactly pi/4, not pi/3.
+
+    Factors
+        5+i = (1+i)(3-2i)
+      239+i = i(1+i)(3-2i)^4
+
+    Powers (a conjugate's count as negative)
+      3+2i (norm 13): -4 from 1/5, +4 from 1/239, which cancels
+
+    Product
+      (5+i)^4 (239-i) is a positive multiple of 1+i, at the angle pi/4.
+
+    Turns
+      Rational bounds add 0 full turns to that, so the sum is exactly pi/4.
+
+    """
+  with_tool(() => {
+    expect run_command("verify 'pi/3 = 4[5] - [239]'") == CommandResult { exit_code: 1, stdout }
+  })
+}
+
+test "a sum of zero is no formula for pi, even if it says that it's zero" with scenarios {
+  stdout = """
+    Not a formula for pi: 0 = atan(1/5) - atan(1/7) - atan(1/18)
+    The terms add up to exactly zero.
+
+    Factors
+       5+i = (1+i)(3-2i)
+       7+i = -i(1+i)(2+i)^2
+      18+i = i(2-i)^2(3-2i)
+
+    Powers (a conjugate's count as negative)
+      2+i (norm 5): -2 from 1/7, +2 from 1/18, which cancels
+      3+2i (norm 13): -1 from 1/5, +1 from 1/18, which cancels
+
+    Product
+      (5+i) (7-i) (18-i) is a positive multiple of 1, at the angle 0.
+
+    Turns
+      Rational bounds add 0 full turns to that, so the sum is exactly 0.
+
+    """
+  with_tool(() => {
+    expect run_command("verify '0 = [5] - [7] - [18]'") == CommandResult { exit_code: 1, stdout }
+  })
+}
+
+// ---- Errors ----
+
+test "a product that's too large to work out leaves only the rounded error" with scenarios {
+  stdout = """
+    Wrong: pi/4 = 4000 atan(1/5) - atan(1/239)
+    It fails in the factors. Left uncanceled: 3+2i.
+
+    Factors
+        5+i = (1+i)(3-2i)
+      239+i = i(1+i)(3-2i)^4
+
+    Powers (a conjugate's count as negative)
+      3+2i (norm 13): -4000 from 1/5, +4 from 1/239, which LEAVES -3996
+
+    Product
+      (5+i)^4000 (239-i) is too large to work out.
+
+    Error
+      The sum is too large by about 7.888e2.
+
+    """
+  with_tool(() => {
+    expect run_command("verify '4000[5] - [239]'") == CommandResult { exit_code: 1, stdout }
+  })
+}
+
+test "a sum isn't given from a left side of 0, even if it's off by atan(1/2)" with scenarios {
+  stdout = """
+    Wrong: 0 = atan(1/2)
+    It fails in the factors. Left uncanceled: 2+i.
+
+    Factors
+      2+i = (2+i)
+
+    Powers (a conjugate's count as negative)
+      2+i (norm 5): +1 from 1/2, which LEAVES +1
+
+    Product
+      (2+i) is a positive multiple of 2+i, on no axis or diagonal.
+
+    Error
+      The sum is too large by about 4.636e-1.
+      It's exactly pi/4 - atan(1/3).
+
+    """
+  with_tool(() => {
+    expect run_command("verify '0 = [2]'") == CommandResult { exit_code: 1, stdout }
+  })
+}
 
 test "an error that's just under halfway is rounded down" with scenarios {
   stdout = """
