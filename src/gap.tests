@@ -1,6 +1,6 @@
 import math { pi }
 import ./parse { parse_formula }
-import ./samples { SmallSum, terms_of }
+import ./samples { SmallSum, float_angle, terms_of }
 
 fn exactly(text: Str) -> Text? { "{try exact_sum(parse_formula(text).terms)}" }
 
@@ -56,7 +56,7 @@ expect estimate_of(99_994, 1) == "9.999e4"
 expect estimate_of(99_995, 1) == "1.000e5"
 
 test "the exact sum and the shortfall agree with floats" (sum: SmallSum) {
-  angle = sum.sum(term => F64(term.coefficient) * (1.0 / F64(term.denominator)).atan())
+  angle = float_angle(sum)
   found = exact_sum(terms_of(sum)) else return
   (some(quarters), some(tangent)) = (
     found.quarters.to_float(),

@@ -1,5 +1,5 @@
 import math { pi }
-import ./samples { SmallSum, identity_of, sum_of, terms_of }
+import ./samples { SmallSum, float_angle, identity_of, sum_of, terms_of }
 
 // Returns the multiple of pi/4 that the sum is, if it's one.
 fn quarters_in(terms: [Term]) -> Int? {
@@ -44,7 +44,7 @@ test "any mix of true identities is recognized" (machins: i32, eulers: i32, zero
 }
 
 test "a multiple that's found agrees with floats" (sum: SmallSum) {
-  angle = sum.sum(term => F64(term.coefficient) * (1.0 / F64(term.denominator)).atan())
+  angle = float_angle(sum)
   if quarters_in(terms_of(sum)) is some(quarters) {
     expect (angle - F64(quarters) * pi / 4.0).abs() < 1e-12
   }

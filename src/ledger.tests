@@ -1,5 +1,5 @@
 import ./identity { evaluate }
-import ./samples { SmallSum, machin, sum_of, terms_of }
+import ./samples { SmallSum, machin, small_zero_sum, sum_of, terms_of, zero_sum }
 
 fn left_over(terms: [Term]) -> Text {
   Ledger.of(terms).unbalanced().map(account => "{account.factor}: {account.balance()}").join(", ")
@@ -19,14 +19,7 @@ test "every prime up to 30,000 is split off" {
 }
 
 test "large factors cancel without being split into primes" {
-  // atan(1/n) = atan(1/(n+1)) + atan(1/(n^2+n+1))
-  n = Integer.from_int(10).pow(80).add_int(each(0..4))
-  one = Integer.from_int(1)
-  terms = [
-    Term { coefficient: one.neg(), denominator: n },
-    Term { coefficient: one, denominator: n.add_int(1) },
-    Term { coefficient: one, denominator: n.mul(n).add(n).add_int(1) },
-  ]
+  terms = zero_sum(Integer.from_int(-1), Integer.from_int(10).pow(80).add_int(each(0..4)))
   expect left_over(terms) == ""
   expect left_over(terms[1..]) != ""
 }
@@ -71,8 +64,8 @@ test "the factors' norms share no prime" (denominators: [Denominator; 4]) {
 type Middling = Int where 1 <= it <= 1_000_000_000
 
 test "a long sum's factors share no prime, and none hides a small one" (starts: List<Middling>) {
-  // n^2+n+1 has the factors of both n and n+1, large ones included.
-  terms = starts.flat_map(n => [Term(1, n * n + n + 1), Term(-1, n), Term(1, n + 1)])
+  // n^2+n+1 has the factors of both n and n+1, large ones included, and is put before them.
+  terms = starts.map(n => small_zero_sum(-1, n)).flat_map(zero => zero[2..] + zero[..2])
   ledger = Ledger.of(terms)
   expect ledger.unbalanced().is_empty()
 

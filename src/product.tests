@@ -1,5 +1,5 @@
 import big { Integer }
-import ./samples { SmallSum, machin, sum_of, terms_of }
+import ./samples { SmallSum, machin, sum_of, terms_of, zero_sum }
 
 expect reduced_product(machin()) == Gaussian(1, 1)
 expect reduced_product([]) == Gaussian(1, 0)
@@ -33,15 +33,9 @@ test "a huge product that doesn't cancel is given up" {
 test "a true formula isn't given up when its partial products outgrow the spare bits" (
   multiple: Int,
 ) {
-  // atan(1/n) = atan(1/(n+1)) + atan(1/(n^2+n+1)). Halving a coefficient and rounding it down
-  // leaves large factors over only if the coefficients differ, so the first term is split in two.
-  n = Integer.from_int(10).pow(200)
-  whole = Integer.from_int(multiple).mul_int(3)
-  terms = [
-    Term { coefficient: Integer.from_int(multiple).mul_int(-2), denominator: n },
-    Term { coefficient: Integer.from_int(multiple).neg(), denominator: n },
-    Term { coefficient: whole, denominator: n.add_int(1) },
-    Term { coefficient: whole, denominator: n.mul(n).add(n).add_int(1) },
-  ]
-  expect reduced_product(terms) == Gaussian(1, 0)
+  // Halving a coefficient and rounding it down leaves large factors over only if the coefficients
+  // differ, so the zero sum's first term is split in two.
+  (third, n) = (Integer.from_int(multiple).neg(), Integer.from_int(10).pow(200))
+  split = [third.mul_int(2), third].map(coefficient => Term { coefficient, denominator: n })
+  expect reduced_product(split + zero_sum(third.mul_int(3), n)[1..]) == Gaussian(1, 0)
 }

@@ -1,14 +1,13 @@
 import random
-import ./identity { evaluate }
 import ./parse { parse_formula }
 import ./plain_order { goes_first }
-import ./samples { machin, sum_of }
+import ./samples { identity_of, machin, small_zero_sum }
+import ./terms { coefficient_totals }
 
 fn after_offers(capacity: Count, formulas: [Str]) -> Ranking {
   var ranking = Ranking(capacity)
   for formula in formulas {
-    :multiple_of_pi(identity) = evaluate(parse_formula(formula).terms) else panic("it's true")
-    ranking.offer(Ranked(identity))
+    ranking.offer(Ranked(identity_of(parse_formula(formula).terms)))
   }
 
   ranking
@@ -44,10 +43,8 @@ test "a long ranking matches sorting all the offers" (
 ) {
   var ranking = Ranking(capacity), distinct = List<List<Term>>()
   for (times, n) in offers {
-    // atan(1/n) = atan(1/(n+1)) + atan(1/(n^2+n+1)), which is added to Machin's formula.
-    terms = sum_of([(times, n + 5), (-times, n + 6), (-times, (n + 5) * (n + 6) + 1)]) + machin()
-    :multiple_of_pi(identity) = evaluate(terms) else panic("it's true")
-    ranking.offer(Ranked(identity))
+    terms = small_zero_sum(times, n + 5) + machin()
+    ranking.offer(Ranked(identity_of(terms)))
     distinct.push_unique(terms)
   }
 
@@ -58,25 +55,19 @@ test "a long ranking matches sorting all the offers" (
 // In each row, the first denominator is as much work as the other two together.
 const tied_powers = [[4, 8, 64], [25, 125, 15_625], [36, 216, 46_656]]
 
-// Adds a multiple of atan(1/n) - atan(1/(n+1)) - atan(1/(n^2+n+1)), which is zero.
-fn add_zero(edit coefficients: Map<Int, Int>, times: Int, n: Int) {
-  coefficients.get_or_insert(n, 0) += times
-  for other in [n + 1, n * n + n + 1] { coefficients.get_or_insert(other, 0) -= times }
-}
-
 // Returns a true formula that has just these of the tied powers. Its other denominators are always
 // the same.
 fn formula_with(powers: [Int]) -> List<Term> {
-  var coefficients = Map.of_pairs([(5, 4), (239, -1)])
+  var terms = machin()
   for row in tied_powers {
     for n in row {
-      if powers.has(n) { add_zero(edit coefficients, 1, n) }
-      add_zero(edit coefficients, 2, n + 1)
-      add_zero(edit coefficients, 2, n * n + n + 1)
+      if powers.has(n) { terms.append(small_zero_sum(1, n)) }
+      terms.append(small_zero_sum(2, n + 1))
+      terms.append(small_zero_sum(2, n * n + n + 1))
     }
   }
 
-  coefficients.map((n, coefficient) => Term(coefficient, n))
+  coefficient_totals(terms).map((denominator, coefficient) => Term { coefficient, denominator })
 }
 
 test "formulas that are the same work are in order, however they're offered" (
@@ -91,8 +82,7 @@ test "formulas that are the same work are in order, however they're offered" (
       else => [row[1], row[2]]
     }))
 
-    :multiple_of_pi(identity) = evaluate(terms) else panic("it's true")
-    ranking.offer(Ranked(identity))
+    ranking.offer(Ranked(identity_of(terms)))
     distinct.push_unique(terms)
   }
 

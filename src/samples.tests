@@ -1,12 +1,33 @@
-// Formulas and generated values that several modules' tests share.
+// Formulas, primes and generated values that several modules' tests share.
 import big { Integer }
 import ./identity { Identity, evaluate }
+import ./primes { SplitPrime, split_primes_up_to }
 import ./terms { Term }
 
 // Each pair is a coefficient and a denominator.
 pub fn sum_of(pairs: [(Int, Int)]) -> List<Term> { pairs.map(((c, n)) => Term(c, n)) }
 
 pub fn machin() -> List<Term> { sum_of([(4, 5), (-1, 239)]) }
+
+// Returns a multiple of [n] - [n+1] - [n^2+n+1], which is zero, with its terms in that order.
+pub fn zero_sum(times: Integer, n: Integer) -> List<Term> {
+  [
+    Term { coefficient: times, denominator: n },
+    Term { coefficient: times.neg(), denominator: n.add_int(1) },
+    Term { coefficient: times.neg(), denominator: n.mul(n).add(n).add_int(1) },
+  ]
+}
+
+pub fn small_zero_sum(times: Int, n: Int) -> List<Term> {
+  zero_sum(Integer.from_int(times), Integer.from_int(n))
+}
+
+pub fn identity_of(terms: [Term]) -> Identity {
+  :multiple_of_pi(identity) = evaluate(terms) else panic("the test's formula is true")
+  identity
+}
+
+pub fn odd_primes_up_to(last: Int) -> List<SplitPrime> { copy split_primes_up_to(last)[1..] }
 
 // The denominators are few and small, so that their primes sometimes cancel.
 pub data SmallTerm { coefficient: Int, denominator: Int }
@@ -16,6 +37,10 @@ pub type SmallSum = List<SmallTerm> where it.size <= 8
 
 pub fn terms_of(sum: SmallSum) -> List<Term> {
   sum.map(term => Term(term.coefficient, term.denominator))
+}
+
+pub fn float_angle(sum: SmallSum) -> F64 {
+  sum.sum(term => F64(term.coefficient) * (1.0 / F64(term.denominator)).atan())
 }
 
 // Returns atan(1/n) * 2^bits, a little too low. It uses Euler's series, in which no term is
@@ -62,7 +87,7 @@ pub fn known_digits(places: Int) -> Text {
   "3{known_places.replace(" ", "").replace("\n", "")[..places]}"
 }
 
-// Adds `times` copies of [n] - [n+1] - [n^2+n+1], which is zero, where n is base^exponent.
+// Adds times^exponent copies of the zero sum for base^exponent.
 pub data Detour { times: Int, base: Int, exponent: Size } where base >= 2 and 1 <= exponent <= 3
 
 // A true formula for any multiple of pi/4, whose numbers may be far beyond 64 bits.
@@ -74,15 +99,8 @@ pub fn TrueSum.identity(self) -> Identity {
   for detour in @detours {
     n = Integer.from_int(detour.base).pow(detour.exponent)
     times = Integer.from_int(detour.times).pow(detour.exponent)
-    terms.push(Term { coefficient: times, denominator: n })
-    terms.push(Term { coefficient: times.neg(), denominator: n.add_int(1) })
-    terms.push(Term { coefficient: times.neg(), denominator: n.mul(n).add(n).add_int(1) })
+    terms.append(zero_sum(times, n))
   }
 
   identity_of(terms)
-}
-
-pub fn identity_of(terms: [Term]) -> Identity {
-  :multiple_of_pi(identity) = evaluate(terms) else panic("the test's formula is true")
-  identity
 }

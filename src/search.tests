@@ -2,10 +2,8 @@ import math { pi }
 import random
 import ./formula { Formula }
 import ./plain_order { goes_first }
-import ./primes { split_primes_up_to }
+import ./samples { odd_primes_up_to }
 import ./sieve { smooth_numbers }
-
-fn odd_primes_up_to(last: Int) -> List<SplitPrime> { copy split_primes_up_to(last)[1..] }
 
 fn discovered(first: Int, last: Int, primes: [SplitPrime], max_terms: Int, top: Int) -> List<Text> {
   findings = search(smooth_numbers(first, last, primes), primes, max_terms, top)

@@ -1,8 +1,6 @@
 import ./factoring { factorize }
 import ./gaussian { Gaussian }
-import ./primes { split_primes_up_to }
-
-fn odd_primes_up_to(last: Int) -> List<SplitPrime> { copy split_primes_up_to(last)[1..] }
+import ./samples { odd_primes_up_to }
 
 // Størmer showed that these are all the n for which n^2+1 has no prime above 13.
 expect smooth_numbers(1, 20_000, odd_primes_up_to(13)).map(number => number.denominator)

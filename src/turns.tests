@@ -1,5 +1,5 @@
 import math { pi }
-import ./samples { SmallSum, eulers_arctangent, machin, sum_of, terms_of }
+import ./samples { SmallSum, eulers_arctangent, float_angle, machin, sum_of, terms_of }
 
 fn bounds(low: Int, high: Int) -> Bounds {
   Bounds { low: Integer.from_int(low), high: Integer.from_int(high) }
@@ -34,14 +34,14 @@ test "the bounds on an angle hold Euler's series for it, tightly, far past a flo
 }
 
 test "the bounds on a sum hold its value as a float" (sum: SmallSum) {
-  scaled = sum.sum(term => F64(term.coefficient) * (1.0 / F64(term.denominator)).atan()).ldexp(30)
+  scaled = float_angle(sum).ldexp(30)
   found = sum_bounds(terms_of(sum), 30)
   expect found.low.to_float() is some(low) and low <= scaled
   expect found.high.to_float() is some(high) and scaled <= high
 }
 
 test "the count is the nearest multiple of pi/4" (sum: SmallSum) {
-  angle = sum.sum(term => F64(term.coefficient) * (1.0 / F64(term.denominator)).atan())
+  angle = float_angle(sum)
   expect count_quarters(terms_of(sum)).to_float() is some(count)
     and (angle / (pi / 4.0) - count).abs() < 0.501
 }
