@@ -1,5 +1,8 @@
 #!/bin/sh
-# Runs the built program, $PROGRAM, on large searches whose answers are in the literature.
+# Runs `discover` and `factor` in the built program, $PROGRAM, on large searches:
+# - some whose answers are in the literature
+# - the largest values that the options take
+# - long lists, which have to be in order, and which --top has to cut at the right place, even in a tie
 set -e
 
 # Luca showed that n^2+1 has no prime above 100 for just 156 values of n, from 1 to 24208144.

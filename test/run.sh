@@ -1,5 +1,7 @@
 #!/bin/sh
-# Tests the output and exit codes of the built program, $PROGRAM. It runs in an empty folder.
+# Runs the built program, $PROGRAM, in an empty folder, for what the simulated tests can't show:
+# - `verify` on huge denominators, huge coefficients and a sum of 20,000 terms
+# - real exit codes, and every command's and help's when its output can't be written
 set -e
 
 # Runs a command, saves what it prints in the files out and err, and checks its exit code.
