@@ -2,11 +2,12 @@
 // between two bounds, which are tightened until they agree in every place.
 import big { Integer, power }
 import ./identity { Identity }
+import ./integers { floor_div }
 import ./product { coefficient_bits }
-import ./series { Fraction, Interval, Length, intervals_scale, sum_series }
+import ./series { Fraction, Interval, Length, ends_decide, intervals_scale, sum_series }
 import ./splitting { arctangent_bounds }
 import ./terms { Term }
-import ./turns { Bounds, floor_div, one_more_angle }
+import ./turns { Bounds, one_more_angle }
 
 part proofs/digits
 

@@ -4,10 +4,11 @@ import ./complex { Complex, is_positive_multiple }
 import ./formula { Formula, PiFraction }
 import ./gaussian { Gaussian }
 import ./identity { split_turns }
+import ./integers { floor_div }
 import ./product { coefficient_bits, reduced_product, whole_product }
-import ./series { Fraction, Interval, Length, is_near, quarter_pi_series, sum_series }
+import ./series { Fraction, Interval, Length, ends_decide, is_near, quarter_pi_series, sum_series }
 import ./terms { Term }
-import ./turns { count_quarters, floor_div, shortfall_bounds }
+import ./turns { count_quarters, shortfall_bounds }
 
 part proofs/gap
 

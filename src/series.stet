@@ -6,6 +6,8 @@
 import big { power }
 import ./terms { Term }
 
+part proofs/series
+
 // An exact fraction, whose bottom is positive.
 pub spec data Fraction { top: Int, bottom: Int }
 
@@ -33,28 +35,8 @@ pub spec fn Interval.times(self, factor: Int) -> Interval {
   Interval { low: low * factor, high: high * factor, unit: @unit }
 }
 
-pub proof fn intervals_add(a: Interval, x: Fraction, b: Interval, y: Fraction) {
-  require a.contains(x) and b.contains(y) and a.unit == b.unit
-  claim a.plus(b).contains(x.plus(y))
-
-  // Both bounds are put over the common denominator.
-  prove a.low * x.bottom * y.bottom <= x.top * a.unit * y.bottom <= a.high * x.bottom * y.bottom
-
-  // So are those of the other interval.
-  prove b.low * y.bottom * x.bottom <= y.top * b.unit * x.bottom <= b.high * y.bottom * x.bottom
-}
-
-pub proof fn intervals_scale(a: Interval, x: Fraction, factor: Int) {
-  require a.contains(x)
-  claim a.times(factor).contains(x.times(factor))
-
-  (low, scaled, high) = (a.low * x.bottom, x.top * a.unit, a.high * x.bottom)
-
-  // A positive factor keeps the ends in order.
-  prove if factor >= 0 { low * factor <= scaled * factor <= high * factor }
-
-  // A negative factor swaps them.
-  prove if factor < 0 { high * factor <= scaled * factor <= low * factor }
+pub spec fn around(middle: Int, radius: Int, unit: Int) -> Interval {
+  Interval { low: middle - radius, high: middle + radius, unit }
 }
 
 // A number of terms of a series, with no limit on its size.
@@ -103,26 +85,5 @@ pub spec fn is_near(terms: [Term], quarters: Int) -> Bool {
 pub spec fn is_near_from(terms: [Term], quarters: Int, start: Length) -> Bool {
   every length: Length {
     if length.count >= start.count { is_near_at(terms, quarters, length.count) }
-  }
-}
-
-pub proof fn near_from(terms: [Term], quarters: Int, start: Length) {
-  require is_near_from(terms, quarters, start)
-  claim is_near(terms, quarters)
-}
-
-pub proof fn near_multiples_are_neighbors(terms: [Term], a: Int, b: Int) {
-  require is_near(terms, a) and is_near(terms, b)
-  claim (a - b).abs() <= 1
-
-  prove every s: Length {
-    every t: Length {
-      if is_near_from(terms, a, s) and is_near_from(terms, b, t) { (a - b).abs() <= 1 }
-    }
-  } by {
-    length = Length { count: max(s.count, t.count) }
-    prove is_near_at(terms, a, length.count) and is_near_at(terms, b, length.count)
-    quarter = quarter_pi_series(length.count).top * sum_series(terms, length.count).bottom
-    prove quarter > 0 and -2 * quarter < (a - b) * quarter < 2 * quarter
   }
 }

@@ -2,8 +2,11 @@
 // as one exact fraction, so the numbers that are multiplied are of about the same size, and there's
 // just one division. Going term by term would take time in proportion to the square of the bits.
 import big { Integer, power }
-import ./series { Fraction, Length, intervals_add, series, series_term }
-import ./turns { Bounds, around, floor_div, powers_grow, series_stays_between }
+import ./integers { floor_div }
+import ./series {
+  Fraction, Length, around, intervals_add, powers_grow, series, series_stays_between, series_term,
+}
+import ./turns { Bounds }
 import ./work { terms_down_to }
 
 part proofs/splitting

@@ -1,10 +1,12 @@
 // Counts the turns in a sum of arctangents, which its product can't show. No float is used: each
 // angle is held between two fractions whose denominator is a power of two.
 import big { Integer, power }
+import ./integers { floor_div }
 import ./product { coefficient_bits }
 import ./series {
-  Fraction, Interval, Length, angle_series, intervals_add, intervals_scale, is_near, is_near_at,
-  near_from, quarter_pi_series, series, series_term, sum_series,
+  Fraction, Interval, Length, angle_series, around, intervals_add, intervals_scale, is_near,
+  is_near_at, near_from, powers_grow, quarter_pi_series, series, series_stays_between, series_term,
+  sum_series,
 }
 import ./terms { Term }
 
@@ -33,19 +35,6 @@ pub fn Bounds.times(self, factor: Integer) -> Bounds {
   }
 }
 
-pub fn floor_div(dividend: Integer, divisor: Integer) -> Integer {
-  claim if dividend.value() >= 0 and divisor.value() > 0 {
-    result.value() == dividend.value() / divisor.value()
-  }
-
-  claim if divisor.value() > 0 {
-    result.value() * divisor.value() <= dividend.value() < (result.value() + 1) * divisor.value()
-  }
-
-  division = dividend.div_rem_floor(divisor) else panic("the divisor isn't zero")
-  division.quotient
-}
-
 // Bounds atan(1/n) by its series, 1/n - 1/3n^3 + 1/5n^5 - ...
 //
 // Rounding a term down loses less than one unit. The terms shrink and alternate in sign, so all
@@ -58,7 +47,9 @@ fn series_bounds(n: Integer, bits: Size) -> Bounds {
 
   spec unit = power(2, bits)
   square = n.mul(n)
-  var scaled = floor_div(Integer.from_int(1).shl(bits), n), sum = Integer.from_int(0), count = 0
+  var scaled = floor_div(Integer.from_int(1).shl(bits), n)
+  var sum = Integer.from_int(0)
+  var count = 0
   while not scaled.is_zero() {
     invariant 0 <= count <= bits and scaled.value() == unit / power(n.value(), 2 * count + 1)
 
@@ -159,7 +150,7 @@ fn settled_count(sum: Bounds, quarter_pi: Bounds) -> Integer? {
       (angles.sum - count.value() * angles.quarter_pi).abs() < angles.quarter_pi
     }
   } by {
-    ends_decide(
+    count_fits(
       angles,
       count.value(),
       sum.low.value(),

@@ -2,9 +2,9 @@
 // atan(1/n) gives 2 log10(n) more digits, so that series costs in proportion to 1/log10(n).
 import big { Integer, power }
 import math
+import ./integers { floor_div }
 import ./series { Length, series_term }
 import ./terms { Term, coefficient_totals }
-import ./turns { floor_div }
 
 part proofs/work
 

@@ -36,12 +36,7 @@ proof fn bounds_give_digits(
     exact = sum_series(identity.terms, length.count)
     scale = scale_of(quarters, places)
     intervals_scale(sum, exact, scale)
-    ends_decide(sum.times(scale), exact.times(scale), digits, quarters.abs())
+    divisor = quarters.abs()
+    ends_decide(sum.times(scale), exact.times(scale), digits * divisor, (digits + 1) * divisor)
   }
-}
-
-// What holds at the ends of an interval holds between them.
-proof fn ends_decide(interval: Interval, x: Fraction, floor: Int, divisor: Int) {
-  require interval.unit > 0 and interval.contains(x) and is_within_one(interval, floor, divisor)
-  claim floor * (x.bottom * divisor) <= x.top < (floor + 1) * (x.bottom * divisor)
 }

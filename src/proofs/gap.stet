@@ -67,10 +67,3 @@ proof fn rounds_between(rounded: Estimate, bounds: Interval, x: Fraction, diviso
     (100 * rounded.digits + 50) * unit,
   )
 }
-
-// What holds at the ends of an interval holds between them.
-proof fn ends_decide(interval: Interval, x: Fraction, least: Int, most: Int) {
-  require interval.unit > 0 and interval.contains(x)
-  require least * interval.unit <= interval.low and interval.high <= most * interval.unit
-  claim least * x.bottom <= x.top <= most * x.bottom
-}

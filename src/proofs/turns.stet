@@ -1,8 +1,8 @@
 // Why the bounds hold the series, and why comparing their ends settles the count.
 part of turns
 
-// What holds at the ends of the bounds holds between them.
-proof fn ends_decide(angles: Angles, count: Int, low: Int, high: Int, least: Int, most: Int) {
+// If the count fits the worst pairing of the bounds' ends, it fits any angles between them.
+proof fn count_fits(angles: Angles, count: Int, low: Int, high: Int, least: Int, most: Int) {
   require angles.denominator > 0
   require low * angles.denominator <= angles.sum <= high * angles.denominator
   require least * angles.denominator <= angles.quarter_pi <= most * angles.denominator
@@ -14,10 +14,6 @@ proof fn ends_decide(angles: Angles, count: Int, low: Int, high: Int, least: Int
   prove count * smaller * angles.denominator
     <= count * angles.quarter_pi
     <= count * larger * angles.denominator
-}
-
-pub spec fn around(middle: Int, radius: Int, unit: Int) -> Interval {
-  Interval { low: middle - radius, high: middle + radius, unit }
 }
 
 // Each term that's rounded down widens the bounds by one unit.
@@ -46,13 +42,6 @@ proof fn next_power(n: Int, count: Int, bits: Int) {
   if count >= bits { powers_grow(n, bits, 2 * count + 1) }
 }
 
-pub proof fn powers_grow(n: Int, small: Int, large: Int) {
-  require n > 1 and 0 <= small < large
-  claim power(2, small) < power(n, large)
-
-  if small > 0 { powers_grow(n, small - 1, large - 1) }
-}
-
 // Once a term rounds to zero, the bounds hold the series both with it and without it.
 proof fn the_rest_is_small(n: Int, count: Int, sum: Int, unit: Int) {
   require n > 1 and count >= 0 and unit > 0 and unit / power(n, 2 * count + 1) == 0
@@ -65,43 +54,6 @@ proof fn the_rest_is_small(n: Int, count: Int, sum: Int, unit: Int) {
     one_more_term(n, count, sum, unit)
     series_stays_between(n, count, length.count, around(sum, count + 1, unit))
   }
-}
-
-// This is Leibniz's test: the series at each length lies between the two lengths before it.
-pub proof fn series_stays_between(n: Int, start: Int, length: Int, within: Interval) {
-  require n > 1 and 0 <= start <= length
-  require within.contains(series(n, start))
-  require within.contains(series(n, start + 1))
-  decreases length - start
-  claim within.contains(series(n, length))
-
-  if length > start {
-    prove power(n, 2 * start + 3) == power(n, 2 * start + 1) * (n * n)
-    step_back(series(n, start), series_term(n, start), series_term(n, start + 1), within)
-    series_stays_between(n, start + 1, length, within)
-  }
-}
-
-proof fn step_back(start: Fraction, out: Fraction, back: Fraction, within: Interval) {
-  require back.top == -out.top and 0 < out.bottom <= back.bottom
-  require within.contains(start) and within.contains(start.plus(out))
-  claim within.contains(start.plus(out).plus(back))
-
-  // The end is a weighted mean of the two sums before it.
-  Interval { low, high, unit } = within
-  middle = start.plus(out)
-  end = middle.plus(back)
-  (near, far) = (out.bottom * out.bottom, back.bottom - out.bottom)
-
-  // Its top mixes theirs with these weights.
-  prove end.top == near * start.top + far * middle.top
-
-  // The bottom is mixed with the same weights as the top.
-  prove end.bottom == near * start.bottom + far * middle.bottom
-
-  // Each of the two is within the interval, and neither weight is negative.
-  prove near * (low * start.bottom) <= near * (start.top * unit) <= near * (high * start.bottom)
-  prove far * (low * middle.bottom) <= far * (middle.top * unit) <= far * (high * middle.bottom)
 }
 
 proof fn halves_and_thirds_add(half: Interval, third: Interval) {
