@@ -1,13 +1,12 @@
 // Computes the digits of pi from an identity's own series. No float decides a digit: pi is held
 // between two bounds, which are tightened until they agree in every place.
 import big { Integer, power }
+import ./bounds { Bounds, sum_bounds }
 import ./identity { Identity }
 import ./integers { floor_div }
 import ./product { coefficient_bits }
 import ./series { Fraction, Interval, Length, ends_decide, intervals_scale, sum_series }
-import ./splitting { arctangent_bounds }
 import ./terms { Term }
-import ./turns { Bounds, one_more_angle }
 
 part proofs/digits
 
@@ -56,7 +55,7 @@ pub fn pi_digits(identity: Identity, places: Places, first_spare_bits: Size = 64
   var spare_bits = first_spare_bits
   loop {
     bits: Size = needed_bits + spare_bits
-    sum = fast_sum_bounds(identity.terms, bits)
+    sum = sum_bounds(identity.terms, bits, :by_halves)
     if settled_floor(sum.times(factor), bits, divisor) is some(digits) {
       proof bounds_give_digits(identity, places, digits.value(), sum.at(bits), Length {
         count: bits,
@@ -79,24 +78,4 @@ fn settled_floor(bounds: Bounds, bits: Size, divisor: Integer) -> Integer? {
   low = floor_div(bounds.low.shr(bits), divisor)
   high = floor_div(bounds.high.shr(bits), divisor)
   if low.compare(high) == 0 { low } else { none }
-}
-
-fn fast_sum_bounds(terms: [Term], bits: Size) -> Bounds {
-  require are_all_fast(terms)
-  claim every length: Length {
-    if length.count >= bits { result.at(bits).contains(sum_series(terms, length.count)) }
-  }
-
-  var sum = Bounds { low: Integer.from_int(0), high: Integer.from_int(0) }
-  for at, term in terms {
-    invariant every length: Length {
-      if length.count >= bits { sum.at(bits).contains(sum_series(terms[..at], length.count)) }
-    }
-
-    angle = arctangent_bounds(term.denominator, bits)
-    proof one_more_angle(terms, at, sum.at(bits), angle.at(bits))
-    sum = sum.add(angle.times(term.coefficient))
-  }
-
-  sum
 }

@@ -1,14 +1,18 @@
 // Says how far a wrong formula is from the truth.
 import big { Integer, power }
+import ./bounds { Bounds, quarter_pi_bounds, sum_bounds }
 import ./complex { Complex, is_positive_multiple }
 import ./formula { Formula, PiFraction }
 import ./gaussian { Gaussian }
 import ./identity { split_turns }
 import ./integers { floor_div }
 import ./product { coefficient_bits, reduced_product, whole_product }
-import ./series { Fraction, Interval, Length, ends_decide, is_near, quarter_pi_series, sum_series }
+import ./series {
+  Fraction, Interval, Length, ends_decide, intervals_add, intervals_scale, is_near,
+  quarter_pi_series, sum_series,
+}
 import ./terms { Term }
-import ./turns { count_quarters, shortfall_bounds }
+import ./turns { count_quarters }
 
 part proofs/gap
 
@@ -159,6 +163,26 @@ pub fn shortfall(formula: Formula) -> Estimate {
     // The error is near zero or halfway. It's irrational, so it isn't exactly either.
     bits *= 2
   }
+}
+
+// Bounds numerator * pi / denominator minus the sum, all multiplied by the denominator.
+fn shortfall_bounds(terms: [Term], numerator: Integer, denominator: Integer, bits: Size) -> Bounds {
+  spec quarters = 4 * numerator.value()
+  spec factor = -denominator.value()
+  claim every length: Length {
+    if length.count >= bits {
+      result.at(bits).contains(
+        quarter_pi_series(length.count)
+          .times(quarters)
+          .plus(sum_series(terms, length.count).times(factor))
+      )
+    }
+  }
+
+  quarter_pi = quarter_pi_bounds(bits, :term_by_term)
+  sum = sum_bounds(terms, bits, :term_by_term)
+  proof sides_subtract(terms, quarter_pi.at(bits), quarters, sum.at(bits), factor)
+  quarter_pi.times(numerator.mul_int(4)).add(sum.times(denominator.neg()))
 }
 
 fn estimate(numerator: Integer, denominator: Integer) -> Estimate {

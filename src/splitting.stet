@@ -1,12 +1,11 @@
-// Bounds an arctangent to millions of bits, by binary splitting. Its series is added up by halves
+// Computes an arctangent to millions of bits, by binary splitting. Its series is added up by halves
 // as one exact fraction, so the numbers that are multiplied are of about the same size, and there's
-// just one division. Going term by term would take time in proportion to the square of the bits.
+// just one division.
 import big { Integer, power }
 import ./integers { floor_div }
 import ./series {
   Fraction, Length, around, intervals_add, powers_grow, series, series_stays_between, series_term,
 }
-import ./turns { Bounds }
 import ./work { terms_down_to }
 
 part proofs/splitting
@@ -42,12 +41,14 @@ fn sum_run(square: Integer, start: Size, end: Size) -> Run {
   sum_run(square, start, middle).followed_by(sum_run(square, middle, end))
 }
 
-// Rounding the sum down loses less than one unit. The terms that are left out add up to less than
-// the first of them, which is below one unit too.
-pub fn arctangent_bounds(n: Integer, bits: Size) -> Bounds {
+// Returns atan(1/n) * 2^bits to within two units. Rounding the sum down loses less than one. The
+// terms that are left out add up to less than the first of them, which is below one unit too.
+pub fn scaled_arctangent(n: Integer, bits: Size) -> Integer {
   require n.compare(Integer.from_int(1)) > 0
   claim every length: Length {
-    if length.count >= bits { result.at(bits).contains(series(n.value(), length.count)) }
+    if length.count >= bits {
+      around(result.value(), 2, power(2, bits)).contains(series(n.value(), length.count))
+    }
   }
 
   count = terms_down_to(n, Integer.from_int(1).shl(bits))
@@ -59,5 +60,5 @@ pub fn arctangent_bounds(n: Integer, bits: Size) -> Bounds {
   }
 
   proof enough_terms(n.value(), count, sum.value(), bits)
-  Bounds { low: sum.sub_int(2), high: sum.add_int(2) }
+  sum
 }

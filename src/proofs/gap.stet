@@ -1,6 +1,41 @@
 // Why an error's four digits are the nearest, both to its bounds and to all that lies between them.
 part of gap
 
+proof fn sides_subtract(
+  terms: [Term],
+  quarter_pi: Interval,
+  quarters: Int,
+  sum: Interval,
+  factor: Int,
+) {
+  require quarter_pi.unit == sum.unit
+  claim every length: Length {
+    if quarter_pi.contains(quarter_pi_series(length.count))
+        and sum.contains(sum_series(terms, length.count)) {
+      quarter_pi.times(quarters)
+        .plus(sum.times(factor))
+        .contains(
+          quarter_pi_series(length.count)
+            .times(quarters)
+            .plus(sum_series(terms, length.count).times(factor))
+        )
+    }
+  } by {
+    (left, right) = (quarter_pi_series(length.count), sum_series(terms, length.count))
+    if quarter_pi.contains(left) and sum.contains(right) {
+      // Each side is scaled, and then they're added.
+      intervals_scale(quarter_pi, left, quarters)
+      intervals_scale(sum, right, factor)
+      intervals_add(
+        quarter_pi.times(quarters),
+        left.times(quarters),
+        sum.times(factor),
+        right.times(factor),
+      )
+    }
+  }
+}
+
 proof fn fifth_digit_decides(
   rounded: Estimate,
   top: Int,
@@ -59,7 +94,7 @@ proof fn rounds_between(rounded: Estimate, bounds: Interval, x: Fraction, diviso
   scale = (if rounded.is_negative { -1 } else { 1 }) * power(10, 5 - rounded.exponent)
   unit = divisor * power(10, rounded.exponent - 5)
   below = if rounded.digits == 1000 { 5 } else { 50 }
-  series.intervals_scale(bounds, x, scale)
+  intervals_scale(bounds, x, scale)
   ends_decide(
     bounds.times(scale),
     x.times(scale),
