@@ -1,12 +1,13 @@
 // Explains a verdict on a formula, one step of the verification at a time.
 import big { Integer }
+import ./exact_sum { exact_sum }
 import ./factoring { Factorization }
 import ./formula { Formula, PiFraction, Verdict }
-import ./gap { exact_sum, shortfall }
 import ./identity { Identity, split_turns }
 import ./ledger { Account, Ledger }
 import ./product { reduced_product }
 import ./repair { repair }
+import ./rounded_error { rounded_error }
 import ./terms { Term }
 import ./work
 
@@ -111,9 +112,9 @@ fn turns_line(quarters: Integer) -> Text {
 }
 
 fn error_lines(formula: Formula) -> List<Text> {
-  missing = shortfall(formula)
-  direction = if missing.is_negative { "large" } else { "small" }
-  var lines: List<Text> = ["The sum is too {direction} by about {missing.size_text()}."]
+  error = rounded_error(formula)
+  direction = if error.is_negative { "large" } else { "small" }
+  var lines: List<Text> = ["The sum is too {direction} by about {error.size_text()}."]
   nearest = exact_sum(formula.terms) else return lines
   sum = nearest.restated_for(formula.claimed)
   lines.push("It's exactly {sum}.")

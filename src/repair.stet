@@ -1,6 +1,6 @@
 // Repairs a wrong formula that's off by the arctangent of one unit fraction.
+import ./exact_sum { ExactSum }
 import ./formula { Formula }
-import ./gap { ExactSum }
 import ./terms { Term }
 
 // One term is added at the end, given another coefficient or left out, and the rest keep their

@@ -1,6 +1,6 @@
 import big { Integer }
+import ./exact_sum { exact_sum }
 import ./formula { PiFraction }
-import ./gap { exact_sum }
 import ./parse { parse_formula }
 import ./samples { SmallSum, TrueSum, terms_of }
 

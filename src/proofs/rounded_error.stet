@@ -1,5 +1,5 @@
 // Why an error's four digits are the nearest, both to its bounds and to all that lies between them.
-part of gap
+part of rounded_error
 
 proof fn sides_subtract(
   terms: [Term],
@@ -37,7 +37,7 @@ proof fn sides_subtract(
 }
 
 proof fn fifth_digit_decides(
-  rounded: Estimate,
+  rounded: RoundedError,
   top: Int,
   bottom: Int,
   first_five: Int,
@@ -64,28 +64,31 @@ proof fn fifth_digit_decides(
   }
 }
 
-proof fn ends_round_alike(rounded: Estimate, formula: Formula, bounds: Interval, start: Length) {
+proof fn ends_round_alike(
+  rounded: RoundedError,
+  formula: Formula,
+  bounds: Interval,
+  start: Length,
+) {
   spec denominator = formula.claimed.denominator.value()
 
   require bounds.unit > 0
   require rounded.is_nearest_to(Fraction { top: bounds.low, bottom: denominator * bounds.unit })
   require rounded.is_nearest_to(Fraction { top: bounds.high, bottom: denominator * bounds.unit })
   require every length: Length {
-    if length.count >= start.count { bounds.contains(multiplied_shortfall(formula, length.count)) }
+    if length.count >= start.count { bounds.contains(multiplied_error(formula, length.count)) }
   }
 
   claim rounded.is_right_from(formula, start)
 
   prove every length: Length {
-    if length.count >= start.count {
-      rounded.is_nearest_to(shortfall_series(formula, length.count))
-    }
+    if length.count >= start.count { rounded.is_nearest_to(error_series(formula, length.count)) }
   } by {
-    rounds_between(rounded, bounds, multiplied_shortfall(formula, length.count), denominator)
+    rounds_between(rounded, bounds, multiplied_error(formula, length.count), denominator)
   }
 }
 
-proof fn rounds_between(rounded: Estimate, bounds: Interval, x: Fraction, divisor: Int) {
+proof fn rounds_between(rounded: RoundedError, bounds: Interval, x: Fraction, divisor: Int) {
   require bounds.unit > 0 and divisor > 0 and bounds.contains(x)
   require rounded.is_nearest_to(Fraction { top: bounds.low, bottom: divisor * bounds.unit })
   require rounded.is_nearest_to(Fraction { top: bounds.high, bottom: divisor * bounds.unit })
