@@ -115,10 +115,9 @@ fn error_lines(formula: Formula) -> List<Text> {
   error = rounded_error(formula)
   direction = if error.is_negative { "large" } else { "small" }
   var lines: List<Text> = ["The sum is too {direction} by about {error.size_text()}."]
-  nearest = exact_sum(formula.terms) else return lines
-  sum = nearest.restated_for(formula.claimed)
-  lines.push("It's exactly {sum}.")
-  if repair(formula, sum) is some(repaired) { lines.push("Repaired: {repaired}") }
+  sum = exact_sum(formula) else return lines
+  lines.push("It's exactly {sum.angle}.")
+  if repair(sum) is some(repaired) { lines.push("Repaired: {repaired}") }
   lines
 }
 

@@ -1,5 +1,5 @@
 // Repairs a wrong formula that's off by the arctangent of one unit fraction.
-import ./exact_sum { ExactSum }
+import ./exact_sum { Angle, ExactSum }
 import ./formula { Formula }
 import ./terms { Term }
 
@@ -16,9 +16,9 @@ spec fn differ_in_one_term(before: [Term], after: [Term]) -> Bool {
   }
 }
 
-// Takes the angle that remains in the formula's exact sum away from its terms. Returns none unless
+// Takes the angle that remains in the exact sum away from its formula's terms. Returns none unless
 // that angle is of a unit fraction, and the outcome is a true formula for pi.
-pub fn repair(formula: Formula, sum: ExactSum) -> Formula? {
+pub fn repair(sum: ExactSum) -> Formula? {
   // Nobody is offered a false formula, or one that adds up to zero.
   claim if result is some(repaired) {
     repaired.is_true() and repaired.claimed.numerator.value() != 0
@@ -26,15 +26,18 @@ pub fn repair(formula: Formula, sum: ExactSum) -> Formula? {
 
   // It's still the same formula, but for one term.
   claim if result is some(repaired) {
-    repaired.claimed == formula.claimed and differ_in_one_term(formula.terms, repaired.terms)
+    repaired.claimed == sum.formula.claimed
+      and differ_in_one_term(sum.formula.terms, repaired.terms)
   }
 
-  if sum.rest.imaginary.abs().to_int() != 1 { return none }
+  formula = sum.formula
+  Angle { quarters, rest } = sum.angle
+  if rest.imaginary.abs().to_int() != 1 { return none }
 
   // The repaired terms will add up to the sum's multiple of pi/4.
-  if sum.quarters.is_zero() or not formula.claimed.is_quarters(sum.quarters) { return none }
+  if quarters.is_zero() or not formula.claimed.is_quarters(quarters) { return none }
 
-  missing = Term { coefficient: sum.rest.imaginary.neg(), denominator: sum.rest.real }
+  missing = Term { coefficient: rest.imaginary.neg(), denominator: rest.real }
   repaired = Formula { claimed: formula.claimed, terms: with_term(formula.terms, missing) }
   if repaired.judge() is not :confirmed(_) { panic("the repaired formula isn't true") }
   repaired

@@ -3,12 +3,9 @@ import ./exact_sum { exact_sum }
 import ./formula { PiFraction }
 import ./parse { parse_formula }
 import ./samples { SmallSum, TrueSum, terms_of }
+import ./turns { count_quarters }
 
-fn sum_as_shown(formula: Formula) -> ExactSum? {
-  (try exact_sum(formula.terms)).restated_for(formula.claimed)
-}
-
-fn repair_of(formula: Formula) -> Formula? { repair(formula, try sum_as_shown(formula)) }
+fn repair_of(formula: Formula) -> Formula? { repair(try exact_sum(formula)) }
 
 fn repaired(text: Str) -> Text? { "{try repair_of(parse_formula(text))}" }
 
@@ -82,11 +79,10 @@ fn repaired_by_hand(formula: Formula, exactly: Str) -> Formula? {
 
 test "a small sum is repaired as by hand, whatever its left side" (small: SmallSum) {
   terms = terms_of(small)
-  nearest = exact_sum(terms) else return
-  claimed = PiFraction.of_quarters(nearest.quarters.add_int(each(0, 1, -1, 8)))
-  sum = nearest.restated_for(claimed)
+  claimed = PiFraction.of_quarters(count_quarters(terms).add_int(each(0, 1, -1, 8)))
   formula = Formula { claimed, terms }
-  expect repair(formula, sum) == repaired_by_hand(formula, "{sum}")
+  sum = exact_sum(formula) else return
+  expect repair(sum) == repaired_by_hand(formula, "{sum.angle}")
 }
 
 test "a true formula of any size with one arctangent too many or too few is always repaired" (
@@ -97,7 +93,7 @@ test "a true formula of any size with one arctangent too many or too few is alwa
   at = Int(place) % formula.terms.size
   denominator = formula.terms[at].denominator.add_int(each(0, 1))
   formula.terms.insert(at, Term { coefficient: Integer.from_int(each(1, -1)), denominator })
-  exact = sum_as_shown(formula) else panic("all but one arctangent cancels")
-  expect repair(formula, exact) == repaired_by_hand(formula, "{exact}")
-  expect repair(formula, exact) is not none
+  exact = exact_sum(formula) else panic("all but one arctangent cancels")
+  expect repair(exact) == repaired_by_hand(formula, "{exact.angle}")
+  expect repair(exact) is not none
 }
