@@ -4,6 +4,7 @@ import ./digits { Places, are_all_fast }
 import ./explain { confirmation, section }
 import ./formula { Formula }
 import ./identity { Identity }
+import ./term_count { count_terms_changing_pi }
 import ./work
 
 // Takes pi times a power of ten, rounded down.
@@ -41,12 +42,12 @@ fn work_lines(identity: Identity, places: Places) -> List<Text> {
   scale = Integer.from_int(10).pow(places)
   var lines = List<Text>(), total = 0
   for term in identity.terms {
-    count = work.terms_reaching(term, identity.quarters, scale)
+    count = count_terms_changing_pi(term, identity.quarters, scale)
     lines.push("atan(1/{term.denominator}): {count.with_commas()}")
     total += count
   }
 
-  estimate = work.series_terms(work.measure(identity.terms), places)
+  estimate = work.estimate_term_count(work.measure(identity.terms), places)
     else panic("only atan(1/1) has an infinite measure")
   lines + ["In all: {total.with_commas()}", "By Lehmer's measure: {estimate.with_commas()}"]
 }

@@ -123,6 +123,8 @@ fn error_lines(formula: Formula) -> List<Text> {
 
 fn work_line(terms: [Term]) -> Text {
   measure = work.measure(terms)
-  count = work.series_terms(measure) else return "The series for atan(1/1) is too slow to use."
-  "Lehmer's measure is {measure.to_fixed(4)}: 1,000 digits take about {count.with_commas()} series terms."
+  count = work.estimate_term_count(measure, work.quoted_digits)
+    else return "The series for atan(1/1) is too slow to use."
+  cost = "{work.quoted_digits.with_commas()} digits take about {count.with_commas()} series terms"
+  "Lehmer's measure is {measure.to_fixed(4)}: {cost}."
 }

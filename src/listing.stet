@@ -56,14 +56,15 @@ pub fn Survey.formula_table(self, findings: Findings, max_terms: Count) -> Text 
     {@heading()}
     {unicode.format_table(rows, [:right, :right, :right])}
     Each was verified by exact multiplication and a count of turns. The measure is Lehmer's, and
-    the work is about how many series terms give 1,000 digits.
+    the work is about how many series terms give {work.quoted_digits.with_commas()} digits.
 
     """
 }
 
 fn formula_row(rank: Int, ranked: Ranked) -> List<Text> {
-  series_terms = work.series_terms(ranked.measure)?.with_commas() else "endless"
-  ["{rank}", ranked.measure.to_fixed(4), series_terms, "{Formula.of(ranked.identity)}"]
+  estimate =
+    work.estimate_term_count(ranked.measure, work.quoted_digits)?.with_commas() else "endless"
+  ["{rank}", ranked.measure.to_fixed(4), estimate, "{Formula.of(ranked.identity)}"]
 }
 
 fn nothing_found(zero_count: Int, max_terms: Count) -> Text {

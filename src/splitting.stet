@@ -6,7 +6,7 @@ import ./integers { floor_div }
 import ./series {
   Fraction, Length, around, intervals_add, powers_grow, series, series_stays_between, series_term,
 }
-import ./work { terms_down_to }
+import ./term_count { count_terms_by_divisor }
 
 part proofs/splitting
 
@@ -51,7 +51,7 @@ pub fn scaled_arctangent(n: Integer, bits: Size) -> Integer {
     }
   }
 
-  count = terms_down_to(n, Integer.from_int(1).shl(bits))
+  count = count_terms_by_divisor(n, Integer.from_int(1).shl(bits))
   var sum = Integer.from_int(0)
   if count > 0 {
     run = sum_run(n.mul(n), 0, count)

@@ -6,9 +6,9 @@ expect measure(machin()).to_fixed(4) == "1.8511"
 expect measure(sum_of([(12, 18), (8, 57), (-5, 239)])).to_fixed(4) == "1.7866"
 
 expect measure(sum_of([(2, 5), (2, 5), (0, 7), (-1, 239)])) == measure(machin())
-expect series_terms(measure(machin())) == 926
-expect series_terms(measure(machin()), 10_000_000) == 9_255_638
-expect series_terms(measure(sum_of([(1, 1)]))) is none
+expect estimate_term_count(measure(machin()), 1000) == 926
+expect estimate_term_count(measure(machin()), 10_000_000) == 9_255_638
+expect estimate_term_count(measure(sum_of([(1, 1)])), 1000) is none
 
 test "a denominator too large for a float has a measure" {
   term = Term { coefficient: Integer.from_int(1), denominator: Integer.from_int(10).pow(500) }
@@ -91,20 +91,3 @@ test "the largest powers that fit in an Int are found" {
 }
 
 expect every exponent in 1..=62 { whole_share % exponent == 0 }
-
-expect terms_down_to(Integer.from_int(5), Integer.from_int(0)) == 0
-
-test "a term that's exactly at the limit counts, and one that's just past it doesn't" {
-  n = Integer.from_int(each(2, 3, 10, 239, Int.max_value())).pow(each(1, 20))
-  var power = copy n
-  for count in 0..100 {
-    divisor = power.mul_int(2 * count + 1)
-    expect terms_down_to(n, divisor.sub_int(1)) == count
-    expect terms_down_to(n, divisor) == count + 1
-    power = power.mul(n).mul(n)
-  }
-}
-
-// With c/f = 15/4, the second term of atan(1/5) is exactly 1/100.
-expect terms_reaching(Term(-15, 5), Integer.from_int(16), Integer.from_int(100)) == 2
-expect terms_reaching(Term(15, 5), Integer.from_int(-17), Integer.from_int(100)) == 1

@@ -1,5 +1,5 @@
 // Why two neighboring terms of a series settle how many reach a limit.
-part of work
+part of term_count
 
 proof fn one_crossing(n: Int, count: Int, limit: Int) {
   require n > 1 and count >= 0
