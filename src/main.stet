@@ -17,32 +17,28 @@ import ./sieve { Denominator, factors_over, norms }
 
 // Discovers and verifies exact formulas for pi from arctangents of unit fractions.
 type Command =
-  | discover(Discover)  // find the formulas that need the least work
-  | factor(Factor)  // list the numbers n+i that factor over the primes
+  | discover(Range, Limits)  // find the formulas that need the least work
+  | factor(Range)  // list the numbers n+i that factor over the primes
   | verify(formula: Words)  // confirm a formula, such as "pi/4 = 4 atan(1/5) - atan(1/239)"
   | digits(places: Places, formula: List<cli.AnyText>, Digits)  // compute pi from a formula
 
-data Discover {
+data Range {
   from: Denominator = 2,            // the first denominator
   to: Denominator = 100_000,        // the last denominator
   primes: List<Text> = ["2..100"],  // primes and ranges, such as 5,13,29..61 (2..100 by default)
-  terms: Count = 4,                 // the most arctangents in a formula
-  top: Count = 10,                  // how many formulas to list
-} where from <= to, "--from is above --to"
+}
 
-data Factor {
-  from: Denominator = 2,            // the first denominator
-  to: Denominator = 100_000,        // the last denominator
-  primes: List<Text> = ["2..100"],  // primes and ranges, such as 5,13,29..61 (2..100 by default)
-} where from <= to, "--from is above --to"
+data Limits {
+  terms: Count = 4,  // the most arctangents in a formula
+  top: Count = 10,   // how many formulas to list
+}
 
 data Digits {
   plain: Bool,  // print only the digits, on one line
 }
 
 Command is cli.Cli
-Discover is cli.Cli { primes as "--primes LIST" }
-Factor is cli.Cli { primes as "--primes LIST" }
+Range is cli.Cli { primes as "--primes LIST" }
 
 // A formula may start with a minus sign, and may come as several arguments.
 type Words = List<cli.AnyText> where it.size > 0
@@ -64,8 +60,8 @@ fn main() -> u8 {
   }
 
   match command {
-    :discover(options) => discover(options)
-    :factor(options) => factor(options)
+    :discover(range, limits) => discover(range, limits)
+    :factor(range) => with_survey(range, survey => print(survey.factor_table(), success))
     :verify(words) => verify(joined(words))
     :digits(places, words, options) => {
       print_digits(if words.is_empty() { default_formula } else { joined(words) }, places, options)
@@ -75,37 +71,40 @@ fn main() -> u8 {
 
 fn joined(words: [cli.AnyText]) -> Text { words.map(word => word.text()).join(" ") }
 
-spec fn keeps_to(formulas: [Ranked], options: Discover, primes: PrimeChoice) -> Bool {
-  formulas.size <= options.top and is_ranked(formulas) and every ranked in formulas {
-    ranked.identity.terms.size <= options.terms and every term in ranked.identity.terms {
-      options.from <= term.denominator.value() <= options.to
+// Finds the numbers in the range that factor, and answers from them, unless the range is refused.
+fn with_survey(range: Range, answer: fn(Survey) -> u8) -> u8 {
+  // As a `where` on Range, this would be named before a mistake in --terms or --top, and not after.
+  if range.from > range.to { return refuse("--from is above --to (see --help)") }
+  primes = parse_primes(range.primes.join(",")) catch e { return refuse("--primes: {e.message}") }
+  answer(Survey.of(range.from, range.to, primes))
+}
+
+spec fn keeps_to(formulas: [Ranked], range: Range, limits: Limits, primes: PrimeChoice) -> Bool {
+  formulas.size <= limits.top and is_ranked(formulas) and every ranked in formulas {
+    ranked.identity.terms.size <= limits.terms and every term in ranked.identity.terms {
+      range.from <= term.denominator.value() <= range.to
         and factors_over(term.denominator.value(), norms(primes.odd))
     }
   }
 }
 
-fn discover(options: Discover) -> u8 {
+fn discover(range: Range, limits: Limits) -> u8 {
   // What's listed keeps to the range, the primes and the counts that the options give.
   claim before Survey.formula_table(_, findings, _) {
-    last parse_primes(_) returned primes and keeps_to(findings.formulas, options, primes)
+    last parse_primes(_) returned primes and keeps_to(findings.formulas, range, limits, primes)
   }
 
-  primes = parse_primes(options.primes.join(",")) catch e { return refuse("--primes: {e.message}") }
-  print_formulas(Survey.of(options.from, options.to, primes), options.terms, options.top)
+  with_survey(range, survey => print_formulas(survey, limits))
 }
 
-fn print_formulas(survey: Survey, max_terms: Count, top: Count) -> u8 {
-  findings = search(survey.numbers, survey.primes.odd, max_terms, top) catch _ {
+// This is split off from `discover` so that a test can make up a survey that overflows the solver.
+fn print_formulas(survey: Survey, limits: Limits) -> u8 {
+  findings = search(survey.numbers, survey.primes.odd, limits.terms, limits.top) catch _ {
     return refuse("a combination's coefficients outgrew 64 bits, so try fewer --terms")
   }
 
   exit_code = if findings.formulas.is_empty() { no_formula } else { success }
-  print(survey.formula_table(findings, max_terms), exit_code)
-}
-
-fn factor(options: Factor) -> u8 {
-  primes = parse_primes(options.primes.join(",")) catch e { return refuse("--primes: {e.message}") }
-  print(Survey.of(options.from, options.to, primes).factor_table(), success)
+  print(survey.formula_table(findings, limits.terms), exit_code)
 }
 
 fn verify(text: Str) -> u8 {

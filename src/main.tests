@@ -20,7 +20,7 @@ pub fn discover_with_huge_powers() -> u8 {
   }
 
   [terms] = Env.args() else panic("the test gives one argument")
-  print_formulas(survey, terms.to_int() else panic("it's a number"), 10)
+  print_formulas(survey, Limits { terms: terms.to_int() else panic("it's a number") })
 }
 
 // ---- The help, and what all commands share ----

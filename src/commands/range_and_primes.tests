@@ -69,6 +69,15 @@ test "a bad range or list of primes is refused" with scenarios {
   })
 }
 
+test "a backward range is named after a bad count, and before bad primes" with scenarios {
+  with_tool(() => {
+    expect run_command("discover --from 9 --to 8 --terms 0")
+      == CommandResult { exit_code: 2, stderr: "machin: --terms must be at least 1 (see --help)\n" }
+    expect run_command("{each("factor", "discover")} --primes 9 --from 9 --to 8")
+      == CommandResult { exit_code: 2, stderr: "machin: --from is above --to (see --help)\n" }
+  })
+}
+
 test "a mistake is refused even if a good list follows it" with scenarios {
   with_tool(() => {
     expect run_command("discover --to 1000 --primes 15 --primes 13")
