@@ -1,9 +1,10 @@
 // Lays out the digits of pi, and the work that they took.
 import big { Integer }
 import ./digits { Places, are_all_fast }
-import ./explain { confirmation, section }
+import ./explain { confirmation }
 import ./formula { Formula }
 import ./identity { Identity }
+import ./layout { section }
 import ./term_count { count_terms_changing_pi }
 import ./work
 

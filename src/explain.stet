@@ -1,9 +1,9 @@
 // Explains a verdict on a formula, one step of the verification at a time.
 import big { Integer }
 import ./exact_sum { exact_sum }
-import ./factoring { Factorization }
 import ./formula { Formula, PiFraction, Verdict }
 import ./identity { Identity, split_turns }
+import ./layout { factor_lines, section }
 import ./ledger { Account, Ledger }
 import ./product { reduced_product }
 import ./repair { repair }
@@ -32,10 +32,6 @@ pub fn explain(formula: Formula, verdict: Verdict) -> Text {
   }
 
   text
-}
-
-pub fn section(title: Str, lines: [Text]) -> Text {
-  if lines.is_empty() { "" } else { "\n{title}\n  {lines.join("\n  ")}\n" }
 }
 
 fn headline(formula: Formula, verdict: Verdict, ledger: Ledger) -> Text {
@@ -67,12 +63,6 @@ fn wrong_multiple(claimed: PiFraction, identity: Identity) -> Text {
 
 fn full_turns(count: Integer) -> Text {
   if count.abs().to_int() == 1 { "{count} full turn" } else { "{count} full turns" }
-}
-
-// Returns a line for each number, with their equals signs lined up.
-pub fn factor_lines(factorizations: [Factorization]) -> List<Text> {
-  width = factorizations.map(each => "{each.number}".size).max() else 0
-  factorizations.map(each => "{"{each.number}".pad_start(width)} = {each.product_text()}")
 }
 
 fn account_line(account: Account) -> Text {

@@ -8,12 +8,12 @@ import ./digit_listing { full_listing, plain_listing }
 import ./digits { Places, are_all_fast, gives_digits, pi_digits }
 import ./explain { explain }
 import ./identity { Identity }
-import ./listing { Survey }
 import ./parse { parse_formula }
 import ./prime_choice { PrimeChoice, parse_primes }
 import ./ranking { Count, Ranked, is_ranked }
 import ./search { search }
 import ./sieve { Denominator, factors_over, norms }
+import ./survey { Survey }
 
 // Discovers and verifies exact formulas for pi from arctangents of unit fractions.
 type Command =

@@ -1,9 +1,9 @@
-// Lays out what was found in a range of denominators.
+// Surveys a range of denominators, and lays out the tables of `factor` and `discover` from it.
 import unicode
-import ./explain { factor_lines }
 import ./factoring { Factorization, factorize }
 import ./formula { Formula }
 import ./gaussian { Gaussian }
+import ./layout { factor_lines }
 import ./prime_choice { PrimeChoice }
 import ./ranking { Count, Ranked }
 import ./search { Findings }
