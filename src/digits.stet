@@ -43,7 +43,8 @@ pub spec fn gives_digits_from(identity: Identity, places: Int, digits: Int, star
   }
 }
 
-// Returns pi times 10^places, rounded down. The spare bits only change how long that takes.
+// Returns pi times 10^places, rounded down. Only tests set `first_spare_bits`, so that the first
+// bounds are too loose and have to be tightened. It changes nothing but how long that takes.
 pub fn pi_digits(identity: Identity, places: Places, first_spare_bits: Size = 64) -> Integer {
   require are_all_fast(identity.terms) and first_spare_bits > 0
   claim gives_digits(identity, places, result.value())

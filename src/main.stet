@@ -83,7 +83,7 @@ spec fn keeps_to(formulas: [Ranked], range: Range, limits: Limits, primes: Prime
   formulas.size <= limits.top and is_ranked(formulas) and every ranked in formulas {
     ranked.identity.terms.size <= limits.terms and every term in ranked.identity.terms {
       range.from <= term.denominator.value() <= range.to
-        and factors_over(term.denominator.value(), norms(primes.odd))
+        and factors_over(term.denominator.value(), norms(primes.usable))
     }
   }
 }
@@ -99,7 +99,7 @@ fn discover(range: Range, limits: Limits) -> u8 {
 
 // This is split off from `discover` so that a test can make up a survey that overflows the solver.
 fn print_formulas(survey: Survey, limits: Limits) -> u8 {
-  findings = search(survey.numbers, survey.primes.odd, limits.terms, limits.top) catch _ {
+  findings = search(survey.numbers, survey.primes.usable, limits.terms, limits.top) catch _ {
     return refuse("a combination's coefficients outgrew 64 bits, so try fewer --terms")
   }
 

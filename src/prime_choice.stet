@@ -2,8 +2,9 @@
 import ./divisors { is_prime_number }
 import ./primes { Small, SplitPrime, is_prime, max_prime, split }
 
-// `odd` is in increasing order. 2 is always allowed, since the angle of 1+i is pi/4 itself.
-pub data PrimeChoice { odd: List<SplitPrime>, has_unusable: Bool }
+// The usable primes are those of the form 4k+1, in increasing order. No prime 4k+3 divides any
+// n^2+1. 2 is always allowed and isn't listed, since the angle of 1+i is pi/4 itself.
+pub data PrimeChoice { usable: List<SplitPrime>, has_unusable: Bool }
 
 pub data BadPrimes { message: Text }
 
@@ -22,7 +23,7 @@ pub fn parse_primes(list: Str) -> PrimeChoice {
 
   odd = chosen.keys().filter(prime => prime != 2).sorted()
   usable = odd.filter_map(prime => split(prime))
-  PrimeChoice { odd: usable, has_unusable: usable.size < odd.size }
+  PrimeChoice { usable, has_unusable: usable.size < odd.size }
 }
 
 fn refuse_leading_zero(number: Str) {
@@ -71,7 +72,7 @@ const most_listed = 16
 
 pub PrimeChoice is Shown {
   fn text(self) -> Text {
-    all: List<Text> = ["2"] + @odd.map(prime => "{prime.norm}")
+    all: List<Text> = ["2"] + @usable.map(prime => "{prime.norm}")
     listed: Text = if all.size <= most_listed {
       all.join(", ")
     } else {

@@ -21,9 +21,9 @@ pub data Survey {
 pub fn Survey.of(first: Denominator, last: Denominator, take primes: PrimeChoice) -> Survey {
   require first <= last
   claim result.first == first and result.last == last and result.primes == primes
-  claim are_all_that_factor(result.numbers, first, last + 1, norms(primes.odd))
+  claim are_all_that_factor(result.numbers, first, last + 1, norms(primes.usable))
 
-  Survey { first, last, numbers: smooth_numbers(first, last, primes.odd), primes }
+  Survey { first, last, numbers: smooth_numbers(first, last, primes.usable), primes }
 }
 
 fn Survey.heading(self) -> Text {
@@ -41,7 +41,7 @@ pub fn Survey.factor_table(self) -> Text {
 }
 
 fn Survey.factorization(self, number: Smooth) -> Factorization {
-  factors = [Gaussian(1, 1)] + number.powers.map(power => @primes.odd[power.prime].factor())
+  factors = [Gaussian(1, 1)] + number.powers.map(power => @primes.usable[power.prime].factor())
   factorize(Gaussian(number.denominator, 1), factors) else panic("the sieve found all its factors")
 }
 
