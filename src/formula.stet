@@ -88,7 +88,7 @@ table sign_before(is_first: Bool, is_negative: Bool) -> Str {
 pub type Verdict = confirmed(Identity) | wrong_multiple(Identity) | adds_up_to_zero | uncanceled
 
 pub fn Formula.judge(self) -> Verdict {
-  // Every true formula for pi is confirmed, and nothing else is.
+  // Every true formula for pi is confirmed, and nothing else is, not even a true sum of zero.
   claim (result is :confirmed(_)) == (@is_true() and @claimed.numerator.value() != 0)
 
   // A true formula is never called wrong, even if both its sides are zero.
@@ -105,9 +105,6 @@ pub fn Formula.judge(self) -> Verdict {
   claim if result is :wrong_multiple(identity) {
     identity.terms == @terms and not @claimed.equals_quarters(identity.quarters.value())
   }
-
-  // Nobody is told that a sum of zero gives pi.
-  claim if @claimed.numerator.value() == 0 { result is not :confirmed(_) }
 
   match evaluate(@terms) {
     :multiple_of_pi(identity) => {

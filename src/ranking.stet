@@ -44,6 +44,10 @@ fn largest_first(ranked: Ranked) -> List<Int> {
 }
 
 // The formulas go from least work to most, with ties in their order, and none is there twice.
+//
+// The comparison of measures follows from `not is_ahead`. It's here because `is_ahead` restates the
+// code's own order, so without it the same slip in both could list the most work first, and be
+// proved.
 pub spec fn is_ranked(formulas: [Ranked]) -> Bool {
   every later in 0..formulas.size {
     every earlier in 0..later {
