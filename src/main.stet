@@ -134,7 +134,8 @@ fn print_digits(text: Str, places: Places, options: Digits) -> u8 {
     shown_places == places and gives_digits(identity, places, digits.value())
   }
 
-  // An answer's exit code says whether the formula that was read is a true formula for pi.
+  // An answer's exit code says whether the formula that was read is a true formula for pi. A claim
+  // covers only its own function, so these two repeat those of `verify`.
   claim before print(_, exit_code) {
     last parse_formula(_) returned formula
       and (exit_code == success) == (formula.is_true() and formula.claimed.numerator.value() != 0)
