@@ -69,6 +69,15 @@ expect_lost_output factor --to 10
 expect_lost_output verify '[1]'
 expect_lost_output digits 10
 
+# A pipe whose reader has gone ends the program quietly, by SIGPIPE.
+mkfifo pipe
+true < pipe &
+exec 3> pipe
+wait
+expect_exit 141 sh -c 'exec "$PROGRAM" digits 10 >&3'
+[ ! -s err ]
+exec 3>&-
+
 # Euler's sum of atan(1/(n^2+n+1)) gives pi/4 at any length. This takes a few seconds.
 terms=$(seq 20000 | awk '{ printf "[%d] + ", $1 * $1 + $1 + 1 }')
 (set -f; ulimit -t 30; exec "$PROGRAM" verify $terms '[20001]') > out
