@@ -1,7 +1,9 @@
 # Notes
 
 ## Open questions about the spec
-None.
+1. Should the "It's exactly" line always start from the nearest multiple of pi/4? Today a sum that's
+   almost halfway may start from the other. `[3] + [15] + [228] - [179429]` is 2.7e-11 above pi/8, and
+   is given from 0 and not from pi/4. The line is still true.
 
 ## Rules that must always hold
 1. A formula that's discovered, confirmed or offered as a repair is exactly true, full turns included,
@@ -23,22 +25,19 @@ None.
    code as with plain ones.
 
 ## Other rules
-- A formula may give any positive multiple of pi/4, such as pi/2 or 5pi/4, and is shown with its true
-  left side.
-- The work is Lehmer's measure, the sum of 1/log10(n) over the denominators.
 - A chosen prime is at most 1,000,000.
-- Only minimal formulas are listed, from which no denominator can be left out. Their coefficients
-  have no common factor, their terms go from the smallest denominator up, and their multiple of pi
-  is positive.
+- A discovered formula's coefficients have no common factor, and its terms go from the smallest
+  denominator up.
 - With `--from 1`, `pi/4 = atan(1/1)` is a formula too. Its measure is infinite, so it comes last.
 - A prime of the form 4k+3 is accepted and has no effect, which the heading says. A number that's no
   prime is refused, and so is a range with no prime in it.
 - In `--primes`, the first number with a leading zero is named before any other mistake. That includes
   `+05` and `00`, but not `0`.
-- `discover` and `factor` take denominators up to 2^63-1. If a combination's coefficients outgrow
-  64 bits before their common factor is divided out, `discover` says so and exits with 2.
+- `discover` and `factor` take denominators up to 2^63-1. The solver's limit of 64 bits is on a
+  combination's coefficients before their common factor is divided out, and `discover` says so if
+  they outgrow it.
 - When `discover` finds no formula, it says how many minimal combinations add up to zero.
-- `verify` doesn't confirm a sum of zero, even if it's written as `0 = ...`, and exits with 1.
+- A sum of zero isn't confirmed even if it's written as `0 = ...`.
 - `verify` also reads `arctan`, `arccot`, `atan(1)`, `π`, `Pi`, `PI`, `−`, and `*`, `·` or `×` after a
   coefficient. One side has to be a fraction of pi or 0, and the other a sum of arctangents.
 - A refusal gives the code of the marked character as it was written, even if it's a dash that's read
