@@ -35,7 +35,5 @@ proof fn rounding_keeps_whole_numbers(n: Int, dividend: Int, divisor: Int) {
       whole = series_term(n, index.count).bottom
       (whole <= dividend / divisor) == (divisor * whole <= dividend)
     }
-  } by {
-    big.at_most_quotient(series_term(n, index.count).bottom, dividend, divisor)
   }
 }
